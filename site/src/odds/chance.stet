@@ -1,0 +1,67 @@
+// A chance is an exact fraction. It's rounded only as it's written out or drawn, and never so far
+// that a possible result looks impossible.
+import big { Nat }
+
+pub type Chance { pub readonly ways: Nat, pub readonly out_of: Nat }
+  claim @ways.value() <= @out_of.value() and @out_of.value() > 0
+
+pub fn Chance.new(take ways: Nat, take out_of: Nat) -> Chance {
+  proved require ways.value() <= out_of.value() and out_of.value() > 0
+
+  Chance { ways, out_of }
+}
+
+pub fn Chance.ratio(ways: u32, out_of: u32) -> Chance {
+  require ways <= out_of and out_of > 0
+
+  Chance(Nat.from_u64(ways), Nat.from_u64(out_of))
+}
+
+pub fn Chance.is_impossible(self) -> Bool {
+  claim result == (@ways.value() == 0)
+
+  @ways.is_zero()
+}
+
+pub fn Chance.is_certain(self) -> Bool {
+  claim result == (@ways.value() == @out_of.value())
+
+  @ways.compare(@out_of) == 0
+}
+
+// Returns this share of `whole`, to the nearest whole number. A half rounds up.
+pub fn Chance.share_of(self, whole: u32) -> Int {
+  claim big.is_rounded_quotient(result, @ways.value() * whole, @out_of.value(), :half_up)
+
+  share = @ways.to_integer().mul_int(whole).div_rounded(@out_of.to_integer(), :half_up)
+  share?.to_int() else panic("a share is no larger than the whole")
+}
+
+// Writes the chance to a hundredth of a percent, as in "16.67%".
+pub fn Chance.percent(self) -> Text {
+  claim (result == "0%") == @is_impossible()
+  claim (result == "100%") == @is_certain()
+  claim result != "0.00%" and result != "100.00%"
+
+  if @is_impossible() { return "0%" }
+  if @is_certain() { return "100%" }
+  hundredths = @share_of(10_000)
+  if hundredths <= 0 { return "<0.01%" }
+  if hundredths >= 10_000 { return ">99.99%" }
+  "{hundredths / 100}.{hundredths / 10 % 10}{hundredths % 10}%"
+}
+
+// Writes the chance in lowest terms, as in "1/6".
+pub fn Chance.fraction(self) -> Text {
+  claim (result == "0") == @is_impossible()
+  claim (result == "1") == @is_certain()
+
+  if @is_impossible() { return "0" }
+  if @is_certain() { return "1" }
+  common = @ways.gcd(@out_of)
+  "{quotient(@ways, common)}/{quotient(@out_of, common)}"
+}
+
+fn quotient(number: Nat, divisor: Nat) -> Nat {
+  number.div_rem(divisor)?.quotient else panic("a common divisor isn't zero")
+}

@@ -1,0 +1,17 @@
+expect Chance.ratio(1, 6).percent() == "16.67%"
+expect Chance.ratio(1, 20).percent() == "5.00%"
+expect Chance.ratio(1, 32).percent() == "3.13%"
+expect Chance.ratio(1, 1296).percent() == "0.08%"
+expect Chance.ratio(0, 6).percent() == "0%"
+expect Chance.ratio(6, 6).percent() == "100%"
+
+expect Chance.ratio(21, 1296).fraction() == "7/432"
+expect Chance.ratio(0, 6).fraction() == "0"
+expect Chance.ratio(6, 6).fraction() == "1"
+
+test "a chance that's too small for a float is still possible, and its opposite isn't certain" {
+  (one, huge) = (Nat.from_u64(1), Nat.from_u64(10).pow(400))
+  expect Chance(one, huge).percent() == "<0.01%"
+  expect Chance(one, huge).fraction() == "1/1{"0".repeat(400)}"
+  expect Chance(huge, huge.add(one)).percent() == ">99.99%"
+}
