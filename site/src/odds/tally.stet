@@ -1,0 +1,34 @@
+// A tally counts the ways to get each of 0, 1, 2 and so on. All the sums on dice come down to
+// adding one tally into another.
+import big { Nat }
+
+pub type Tally = List<Nat>
+
+pub spec fn total(tally: [Nat]) -> Int { tally.sum(ways => ways.value()) }
+
+// Moves each of `other`'s results up by `shift`, and adds in `factor` times its ways.
+pub fn add_into(edit sum: Tally, other: [Nat], shift: Size, factor: Nat) {
+  claim total(sum) == total(old sum) + factor.value() * total(other)
+
+  if factor.is_zero() { return }
+  while sum.size < shift + other.size { sum.push(Nat.zero()) }
+  for at, ways in other {
+    invariant total(sum) == total(old sum) + factor.value() * total(other[..at])
+
+    if not ways.is_zero() { sum[shift + at] = sum[shift + at].add(ways.mul(factor)) }
+  }
+}
+
+// Counts each sum of one result from `first` and one from `second`.
+pub fn of_sums(first: [Nat], second: [Nat]) -> Tally {
+  claim total(result) == total(first) * total(second)
+
+  var sums = Tally()
+  for at, ways in first {
+    invariant total(sums) == total(first[..at]) * total(second)
+
+    add_into(edit sums, second, at, ways)
+  }
+
+  sums
+}
