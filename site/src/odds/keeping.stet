@@ -1,0 +1,65 @@
+// Adds up the highest or the lowest few of a handful of dice, without listing every way that they
+// could fall.
+import big { Nat, power }
+import ./distribution { Distribution }
+import ./tally { Tally }
+
+pub fn highest(die: Distribution, count: u8, kept: u8) -> Distribution {
+  require 1 <= kept <= count
+  claim result.outcomes.value() == power(die.outcomes.value(), count)
+
+  // Picture the dice in order. `bottoms[n]` is for the lowest `n` of them: it counts what they add
+  // to the result, when they show only the faces that have been allowed so far. At first no face is
+  // allowed, so only a handful of no dice can fall at all.
+  var bottoms = List.filled(Int(count) + 1, Tally())
+  bottoms[0].push(Nat.from_u64(1))
+  for face, ways in die.ways {
+    invariant bottoms.size == count + 1
+      and counts_every_fall(bottoms, tally.total(die.ways[..face]))
+
+    allow_face(edit bottoms, face, ways, count - kept)
+  }
+
+  Distribution(die.lowest * kept, bottoms[count], die.outcomes.pow(count))
+}
+
+pub fn lowest(die: Distribution, count: u8, kept: u8) -> Distribution {
+  require 1 <= kept <= count
+
+  highest(die.negated(), count, kept).negated()
+}
+
+// If one die can fall in `ways` ways, then `n` dice can fall in that many to the power of `n`.
+spec fn counts_every_fall(bottoms: [Tally], ways: Int) -> Bool {
+  every n in 0..bottoms.size { tally.total(bottoms[n]) == power(ways, n) }
+}
+
+// Lets the dice show a new highest face, one die at a time. That die either doesn't show it, which
+// is counted already, or it does and is the top one of the `n`, above `n - 1` others.
+fn allow_face(edit bottoms: List<Tally>, face: Size, ways: Nat, dropped: Size) {
+  proved require bottoms.size >= 2 and counts_every_fall(bottoms, tally.total(bottoms[1]))
+  spec before = tally.total(old bottoms[1])
+  spec after = before + ways.value()
+  claim bottoms.size == old bottoms.size and counts_every_fall(bottoms, after)
+
+  for done in 0..bottoms.size {
+    invariant every n in 0..bottoms.size {
+      tally.total(bottoms[n]) == falls(n, done, before, after)
+    }
+
+    for n in reverse done + 1..bottoms.size {
+      invariant every m in 0..bottoms.size {
+        tally.total(bottoms[m]) == falls(m, if m < n { done } else { done + 1 }, before, after)
+      }
+
+      others = copy bottoms[n - 1]
+      tally.add_into(edit bottoms[n], others, if n > dropped { face } else { 0 }, ways)
+    }
+  }
+}
+
+// The ways for `n` dice to fall, if up to `done` of them have `after` ways each, and the rest
+// `before`.
+spec fn falls(n: Int, done: Int, before: Int, after: Int) -> Int {
+  power(after, min(n, done)) * power(before, n - done)
+}
