@@ -52,8 +52,7 @@ fn allow_face(edit bottoms: List<Tally>, face: Size, ways: Nat, dropped: Size) {
         tally.total(bottoms[m]) == falls(m, if m < n { done } else { done + 1 }, before, after)
       }
 
-      others = copy bottoms[n - 1]
-      tally.add_into(edit bottoms[n], others, if n > dropped { face } else { 0 }, ways)
+      tally.add_into(edit bottoms[n], bottoms[n - 1], if n > dropped { face } else { 0 }, ways)
     }
   }
 }

@@ -1,0 +1,47 @@
+// Works out the chances of a rule, in the order that its dice are rolled.
+import big { Nat }
+import ../odds/distribution { Distribution }
+import ../odds/keeping
+import ../odds/tally { Tally }
+import ./pool { Pool }
+
+pub fn of_pool(pool: Pool) -> Distribution {
+  die = die_after_extra_rolls(pool)
+  match pool.keep {
+    :all | :highest(_) => keeping.highest(die, pool.count, pool.kept())
+    :lowest(kept) => keeping.lowest(die, pool.count, kept)
+  }
+}
+
+pub fn die_after_reroll(pool: Pool) -> Distribution {
+  low_faces = pool.reroll.highest_face()
+  standing = Distribution.fair_die(pool.sides - low_faces).shifted(low_faces)
+  if pool.reroll is not :once(_) { return standing }
+
+  // For the outcomes to be equally likely, each has a second roll, even where that's ignored.
+  second = Distribution.fair_die(pool.sides)
+  var ways = Tally()
+  tally.add_into(edit ways, second.ways, 0, Nat.from_u64(low_faces))
+  tally.add_into(edit ways, standing.ways, low_faces, second.outcomes)
+  Distribution(1, ways, second.outcomes.mul(second.outcomes))
+}
+
+// An extra roll can earn another, up to the limit, but is never rerolled for being low.
+pub fn die_after_extra_rolls(pool: Pool) -> Distribution {
+  if pool.extra_rolls == 0 { return die_after_reroll(pool) }
+
+  plain = Distribution.fair_die(pool.sides)
+  var extra = plain
+  for _ in 1..pool.extra_rolls { extra = adding_on_top_face(plain, extra) }
+  adding_on_top_face(die_after_reroll(pool), extra)
+}
+
+fn adding_on_top_face(die: Distribution, extra: Distribution) -> Distribution {
+  top = die.ways.size - 1
+  if top == 0 { return die.plus(extra) }  // Every other face was rerolled away.
+
+  var ways = Tally()
+  tally.add_into(edit ways, die.ways[..top], 0, extra.outcomes)
+  tally.add_into(edit ways, extra.ways, top + extra.lowest, die.ways[top])
+  Distribution(die.lowest, ways, die.outcomes.mul(extra.outcomes))
+}

@@ -1,0 +1,96 @@
+import ../odds/chance { Chance }
+import ../odds/helpers { listed }
+import ./pool { Keep, Reroll }
+
+expect listed(of_pool(Pool { count: 1, sides: 4, reroll: :once(2) }))
+  == "1: 1/8, 2: 1/8, 3: 3/8, 4: 3/8"
+
+expect listed(of_pool(Pool { count: 1, sides: 4, reroll: :repeatedly(2) })) == "3: 1/2, 4: 1/2"
+
+test "a die can't stop on its top face while it has an extra roll left" {
+  expect listed(of_pool(Pool { count: 1, sides: 2, extra_rolls: 2 }))
+    == "1: 1/2, 2: 0, 3: 1/4, 4: 0, 5: 1/8, 6: 1/8"
+}
+
+test "twenty dice that all run out of extra rolls keep their exact chance" {
+  odds = of_pool(Pool { count: 20, sides: 6, extra_rolls: 4 })
+  expect odds.highest() == 600
+  expect odds.exactly(600).fraction() == "1/{Nat.from_u64(6).pow(100)}"
+}
+
+// The slow model lists every way that the dice could be rolled at the table, one roll at a time.
+// Each of these stories has a chance of one in `one_in`.
+data Story { dice: List<Int>, one_in: Int }
+
+fn faces(from: Int, to: Int) -> List<Int> { List.filled_by(to - from + 1, at => from + at) }
+
+// Returns each face that a die can settle on, with the "one in" of getting there.
+fn settled(pool: Pool) -> List<(Int, Int)> {
+  sides = Int(pool.sides)
+  match pool.reroll {
+    :no => faces(1, sides).map(face => (face, sides))
+    :repeatedly(low) => faces(low + 1, sides).map(face => (face, sides - low))
+    :once(low) => faces(1, sides).flat_map(face => {
+      if face > low { [(face, sides)] } else { faces(1, sides).map(next => (next, sides * sides)) }
+    })
+  }
+}
+
+fn with_extras(face: Int, one_in: Int, sides: Int, left: Int) -> List<(Int, Int)> {
+  if face < sides or left == 0 { return [(face, one_in)] }
+  later = faces(1, sides).flat_map(next => with_extras(next, one_in * sides, sides, left - 1))
+  later.map(((sum, rarity)) => (face + sum, rarity))
+}
+
+fn stories(pool: Pool) -> List<Story> {
+  die = settled(pool)
+    .flat_map(((face, one_in)) => with_extras(face, one_in, pool.sides, pool.extra_rolls))
+  var told: List<Story> = [Story { dice: [], one_in: 1 }]
+  for _ in 0..pool.count {
+    told = told.flat_map(story => die.map(((sum, one_in)) => Story {
+      dice: story.dice + [sum],
+      one_in: story.one_in * one_in,
+    }))
+  }
+
+  told
+}
+
+fn score(story: Story, keep: Keep) -> Int {
+  match keep {
+    :all => story.dice.sum()
+    :highest(kept) => story.dice.sorted().reversed()[..kept].sum()
+    :lowest(kept) => story.dice.sorted()[..kept].sum()
+  }
+}
+
+test "every small pool matches a list of all the ways to roll it" {
+  (count, sides) = each((u8(1), u8(6)), (u8(2), u8(5)), (u8(3), u8(3)))
+  kept = u8(each(1..=count))
+  pool = Pool {
+    count,
+    sides,
+    reroll: each(
+      Reroll.no,
+      Reroll.once(1),
+      Reroll.once(2),
+      Reroll.repeatedly(1),
+      Reroll.repeatedly(2),
+    ),
+    extra_rolls: u8(each(0..=2)),
+    keep: each(Keep.all, Keep.highest(kept), Keep.lowest(kept)),
+  }
+
+  whole = Int(sides).pow(4 * count) * (sides - pool.reroll.highest_face()).pow(count)
+  var expected = Map<Int, Int>()
+  for story in stories(pool) {
+    expected.get_or_insert(score(story, pool.keep), 0) += whole / story.one_in
+  }
+
+  odds = of_pool(pool)
+  expect odds.lowest == expected.keys().min() and odds.highest() == expected.keys().max()
+  for total in odds.lowest..=odds.highest() {
+    expect odds.exactly(total).fraction()
+      == Chance.ratio(u32(expected.get(total) else 0), u32(whole)).fraction()
+  }
+}

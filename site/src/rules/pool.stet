@@ -1,0 +1,39 @@
+// A pool is a handful of dice of one kind. Each die is rerolled if it's low, then gets any extra
+// rolls that it earns, and only then are the highest or lowest dice kept.
+pub const max_dice = 20
+pub const max_sides = 100
+pub const max_extra_rolls = 5
+
+pub type Count = u8 where 1 <= it <= max_dice
+pub type Sides = u8 where 2 <= it <= max_sides
+pub type Face = u8 where 1 <= it <= max_sides
+pub type ExtraRolls = u8 where it <= max_extra_rolls
+
+pub type Reroll = no | once(up_to: Face) | repeatedly(up_to: Face)
+pub type Keep = all | highest(Count) | lowest(Count)
+
+pub data Pool {
+  count: Count,
+  sides: Sides,
+  reroll: Reroll = :no,
+  extra_rolls: ExtraRolls = 0,
+  keep: Keep = :all,
+  is_subtracted: Bool = false,
+} where reroll.highest_face() < sides and keep.out_of(count) <= count
+
+// Returns the highest face that's rerolled, or 0 if none is.
+pub fn Reroll.highest_face(self) -> u8 {
+  match self {
+    :no => 0
+    :once(up_to) | :repeatedly(up_to) => up_to
+  }
+}
+
+pub fn Keep.out_of(self, count: Count) -> Count {
+  match self {
+    :all => count
+    :highest(kept) | :lowest(kept) => kept
+  }
+}
+
+pub fn Pool.kept(self) -> Count { @keep.out_of(@count) }
