@@ -19,6 +19,10 @@ pub fn Distribution.new(lowest: Int, take ways: Tally, take outcomes: Nat) -> Di
   Distribution { lowest, ways, outcomes }
 }
 
+pub fn Distribution.certain(total: Int) -> Distribution {
+  Distribution(total, [Nat.from_u64(1)], Nat.from_u64(1))
+}
+
 pub fn Distribution.fair_die(sides: u8) -> Distribution {
   require sides > 0
 

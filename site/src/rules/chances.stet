@@ -4,6 +4,16 @@ import ../odds/distribution { Distribution }
 import ../odds/keeping
 import ../odds/tally { Tally }
 import ./pool { Pool }
+import ./rule { Rule }
+
+pub fn of_rule(rule: Rule) -> Distribution {
+  var sum = Distribution.certain(rule.bonus)
+  for pool in rule.pools {
+    sum = if pool.is_subtracted { sum.minus(of_pool(pool)) } else { sum.plus(of_pool(pool)) }
+  }
+
+  sum
+}
 
 pub fn of_pool(pool: Pool) -> Distribution {
   die = die_after_extra_rolls(pool)

@@ -18,6 +18,12 @@ test "twenty dice that all run out of extra rolls keep their exact chance" {
   expect odds.exactly(600).fraction() == "1/{Nat.from_u64(6).pow(100)}"
 }
 
+test "a rule adds its pools and its bonus, and takes away a pool that's subtracted" {
+  penalty = Pool { count: 2, sides: 2, keep: :highest(1), is_subtracted: true }
+  rule = Rule([Pool { count: 1, sides: 2 }, penalty], 10)
+  expect listed(of_rule(rule)) == "9: 3/8, 10: 1/2, 11: 1/8"
+}
+
 // The slow model lists every way that the dice could be rolled at the table, one roll at a time.
 // Each of these stories has a chance of one in `one_in`.
 data Story { dice: List<Int>, one_in: Int }
