@@ -8,15 +8,18 @@ pub type Distribution {
   pub readonly lowest: Int,
   pub readonly ways: Tally,
   pub readonly outcomes: Nat,
+  running_totals: List<Nat>,
 }
   // The chances add up to one. No code gets `outcomes` by adding up `ways`, so this would be false
   // if a sum lost an outcome or counted one twice.
   claim tally.total(@ways) == @outcomes.value() and @outcomes.value() > 0
+  claim tally.are_running_totals(@running_totals, @ways)
 
 pub fn Distribution.new(lowest: Int, take ways: Tally, take outcomes: Nat) -> Distribution {
   proved require tally.total(ways) == outcomes.value() and outcomes.value() > 0
 
-  Distribution { lowest, ways, outcomes }
+  running_totals = tally.running_totals(ways)
+  Distribution { lowest, ways, outcomes, running_totals }
 }
 
 pub fn Distribution.certain(total: Int) -> Distribution {
@@ -31,8 +34,45 @@ pub fn Distribution.fair_die(sides: u8) -> Distribution {
 
 pub fn Distribution.highest(self) -> Int { @lowest + @ways.size - 1 }
 
+// How many of the outcomes give a result that's less than `mark`, equal to it, and greater.
+pub spec fn Distribution.below(self, mark: Int) -> Int {
+  tally.total(@ways[..min(max(mark - @lowest, 0), @ways.size)])
+}
+
+pub spec fn Distribution.level(self, mark: Int) -> Int {
+  if 0 <= mark - @lowest < @ways.size { @ways[mark - @lowest].value() } else { 0 }
+}
+
+pub spec fn Distribution.above(self, mark: Int) -> Int {
+  tally.total(@ways[min(max(mark + 1 - @lowest, 0), @ways.size)..])
+}
+
+pub data Split { below: Nat, level: Nat, above: Nat }
+
+pub fn Distribution.split_at(self, mark: Int) -> Split {
+  claim result.below.value() == @below(mark)
+  claim result.level.value() == @level(mark)
+  claim result.above.value() == @above(mark)
+
+  not_above = @running_totals[(mark + 1 - @lowest).clamp(0, @ways.size)]
+  Split {
+    below: @running_totals[(mark - @lowest).clamp(0, @ways.size)],
+    level: @ways.get(mark - @lowest) else Nat.zero(),
+    above: @outcomes.checked_sub(not_above) else panic("the chances add up to one"),
+  }
+}
+
 pub fn Distribution.exactly(self, total: Int) -> Chance {
-  Chance(@ways.get(total - @lowest) else Nat.zero(), @outcomes)
+  claim result.ways.value() == @level(total) and result.out_of == @outcomes
+
+  Chance(@split_at(total).level, @outcomes)
+}
+
+pub fn Distribution.at_least(self, total: Int) -> Chance {
+  claim result.ways.value() == @level(total) + @above(total) and result.out_of == @outcomes
+
+  split = @split_at(total)
+  Chance(split.level.add(split.above), @outcomes)
 }
 
 pub fn Distribution.shifted(self, bonus: Int) -> Distribution {

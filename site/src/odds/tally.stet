@@ -32,3 +32,21 @@ pub fn of_sums(first: [Nat], second: [Nat]) -> Tally {
 
   sums
 }
+
+pub spec fn are_running_totals(totals: [Nat], tally: [Nat]) -> Bool {
+  totals.size == tally.size + 1
+    and every at in 0..totals.size { totals[at].value() == total(tally[..at]) }
+}
+
+pub fn running_totals(tally: [Nat]) -> List<Nat> {
+  claim are_running_totals(result, tally)
+
+  var totals: List<Nat> = [Nat.zero()]
+  for at, ways in tally {
+    invariant are_running_totals(totals, tally[..at])
+
+    totals.push(totals[at].add(ways))
+  }
+
+  totals
+}
