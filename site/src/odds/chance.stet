@@ -65,3 +65,23 @@ pub fn Chance.fraction(self) -> Text {
 fn quotient(number: Nat, divisor: Nat) -> Nat {
   number.div_rem(divisor)?.quotient else panic("a common divisor isn't zero")
 }
+
+// How far `ways` out of `out_of` is from this chance, times both of the denominators.
+pub spec fn Chance.gap(self, ways: Int, out_of: Int) -> Int {
+  (ways * @out_of.value() - @ways.value() * out_of).abs()
+}
+
+// Returns -1 if `first` is closer to this chance than `second` is, 1 if it's farther, or else 0.
+pub fn Chance.compare_gaps(self, first: Chance, second: Chance) -> Int {
+  spec first_gap = @gap(first.ways.value(), first.out_of.value()) * second.out_of.value()
+  spec second_gap = @gap(second.ways.value(), second.out_of.value()) * first.out_of.value()
+  claim (result < 0) == (first_gap < second_gap) and (result == 0) == (first_gap == second_gap)
+
+  @gap_to(first).mul(second.out_of).compare(@gap_to(second).mul(first.out_of))
+}
+
+fn Chance.gap_to(self, other: Chance) -> Nat {
+  claim result.value() == @gap(other.ways.value(), other.out_of.value())
+
+  other.ways.mul(@out_of).to_integer().sub(@ways.mul(other.out_of).to_integer()).magnitude
+}
