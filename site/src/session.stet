@@ -1,0 +1,30 @@
+// The page's state, and the chances that follow from it.
+import ./odds/average { Average }
+import ./odds/distribution { Distribution }
+import ./rules/chances
+import ./rules/rule { Rule }
+import ./setup { Setup, Side }
+
+pub var setup = Setup {}
+
+// Each rule has a live value of its own, so that its chances are worked out only when it changes.
+live old_rule = @setup.old_rule
+live house_rule = @setup.house_rule
+
+pub live old_odds = chances.of_rule(@old_rule)
+pub live house_odds = chances.of_rule(@house_rule)
+pub live average_gain = Average(@house_odds).minus(Average(@old_odds))
+
+pub fn rule(side: Side) -> Rule {
+  match side {
+    :old_rule => @old_rule
+    :house_rule => @house_rule
+  }
+}
+
+pub fn odds(side: Side) -> Distribution {
+  match side {
+    :old_rule => @old_odds
+    :house_rule => @house_odds
+  }
+}

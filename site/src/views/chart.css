@@ -1,0 +1,51 @@
+figure { margin: 0; }
+
+figcaption, .readout {
+  display: flex;
+  flex-wrap: wrap;
+  align-items: center;
+  justify-content: space-between;
+  gap: 0.5rem 1.1rem;
+  margin: 0;
+  color: var(--foreground);
+  font-size: 0.9rem;
+  font-variant-numeric: tabular-nums;
+}
+
+.plot {
+  position: relative;
+  display: flex;
+  height: clamp(11rem, 26vh, 18rem);
+  margin: 2rem 0.25rem 1.5rem 2.5rem;
+  border-bottom: 1px solid var(--muted-foreground);
+  color: var(--muted-foreground);
+  font-size: 0.75rem;
+}
+
+.grid { position: absolute; inset: 0; display: grid; }
+.grid div { position: relative; border-top: 1px solid var(--border); }
+.grid span { position: absolute; right: calc(100% + 0.5rem); translate: 0 -50%; }
+
+.column { position: relative; flex: 1; min-width: 0; }
+.column:hover { background: color-mix(in srgb, var(--foreground) 9%, transparent); }
+.tick { position: absolute; top: calc(100% + 0.35rem); left: 50%; translate: -50%; }
+
+.bar {
+  position: absolute;
+  bottom: 0;
+  width: 37%;
+  min-width: 1px;
+  max-width: 3rem;
+  border-radius: 3px 3px 0 0;
+  background: var(--side);
+}
+
+.bar.old_rule { right: 51%; }
+.bar.house_rule { left: 51%; }
+
+/* There's no room for pairs of bars, so the two rules overlap and show through each other. */
+.dense .bar { left: 0; width: 100%; border-radius: 0; opacity: 0.62; }
+
+@media (prefers-reduced-motion: no-preference) {
+  .plot:not(.dense) .bar { transition: height 0.25s ease-out; }
+}

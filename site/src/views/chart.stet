@@ -1,0 +1,70 @@
+import ../plot { Frame, Reading }
+import ../session
+import ../setup { Side }
+import ../words
+
+// Draws the two rules' chances side by side, and reads out those of the result that's pointed at.
+pub view Chart() {
+  var reading = Reading.exactly
+  var pointed_at: Int? = none
+  live frame = Frame.around(session.old_odds, session.house_odds, @reading)
+
+  <figure>
+    <figcaption>
+      <div class="segmented" role="group" aria-label="What the bars show">
+        for choice in Reading.all {
+          <button aria-pressed={choice == @reading} on.click={@reading = choice}>
+            {choice.label}
+          </button>
+        }
+      </div>
+      <Readout reading={@reading} total={@pointed_at else @frame.last}/>
+    </figcaption>
+    <div
+      class="plot"
+      class.dense={@frame.columns() > 60}
+      role="img"
+      aria-label="The chance of each result under the old rule and the house rule"
+      on.pointerleave={@pointed_at = none}
+    >
+      <div class="grid">
+        for percent in @frame.grid_lines() { <div><span>"{percent}%"</span></div> }
+      </div>
+      for total in @frame.first..=@frame.last {
+        <Column
+          frame={@frame}
+          reading={@reading}
+          total={total}
+          on.pointerenter={@pointed_at = total}
+        />
+      }
+    </div>
+  </figure>
+}
+
+view Column(frame: Frame, reading: Reading, total: Int, ...div) {
+  old_height = frame.height(reading.chance(session.old_odds, total))
+  house_height = frame.height(reading.chance(session.house_odds, total))
+  step = frame.label_step()
+
+  <div class="column" data-total={total} ...>
+    <i class="bar old_rule" style.height="{F64(old_height) / 10.0}%"></i>
+    <i class="bar house_rule" style.height="{F64(house_height) / 10.0}%"></i>
+    if total % step == 0 {
+      <span class="tick" class.wide-only={total % (2 * step) != 0 and frame.columns() > 12}>
+        {words.number(total)}
+      </span>
+    }
+  </div>
+}
+
+view Readout(reading: Reading, total: Int) {
+  <p class="readout">
+    <span class="muted">"{reading.label} {words.number(total)}"</span>
+    for side in Side.all {
+      <span class="key {side.name}">
+        "{side.title} " <b>{reading.chance(session.odds(side), total).percent()}</b>
+      </span>
+    }
+  </p>
+}
