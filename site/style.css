@@ -12,7 +12,8 @@
   --gutter: max(clamp(0.6rem, 2vw, 1.5rem), (100vw - 84rem) / 2);
 }
 
-body { background: var(--paper); }
+html, body { background: var(--paper); }
+h2 { font-family: var(--font-heading); }
 
 /* Whatever belongs to one of the rules takes its color from --side. */
 .old_rule { --side: var(--old-rule); }
@@ -43,6 +44,19 @@ body { background: var(--paper); }
 .masthead h1 { color: inherit; font-size: 1.6rem; line-height: 1.1; }
 .masthead hgroup p { color: #c3d6cc; font-size: 0.9rem; }
 
-main { display: grid; gap: 1rem; padding: 1rem var(--gutter) 3rem; }
+main { display: grid; grid-template-columns: minmax(0, 1fr); gap: 1rem; padding: 1rem var(--gutter) 3rem; }
 
 .overview { display: grid; gap: 1rem; }
+.rules { display: grid; gap: 1rem; grid-template-columns: repeat(auto-fit, minmax(min(20rem, 100%), 1fr)); }
+
+/* Rows of controls, each with a word before it. */
+.fields { display: grid; grid-template-columns: 3.9rem minmax(0, 1fr); gap: 0.35rem; align-items: center; }
+.fields > span { color: var(--muted-foreground); font-size: 0.85rem; white-space: nowrap; }
+.fields > div { display: flex; gap: 0.35rem; align-items: center; }
+.fields select { flex: 1; }
+.pool + .pool, .pool + .pool + .fields { margin-top: 0.3rem; padding-top: 0.65rem; border-top: 1px solid var(--border); }
+
+@media (min-width: 62rem) {
+  main { grid-template: "rules overview" auto "rules questions" 1fr / 21.5rem minmax(0, 1fr); align-items: start; }
+  .rules { grid-area: rules; grid-template-columns: minmax(0, 1fr); }
+}

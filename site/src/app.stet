@@ -1,5 +1,8 @@
 import icons { Icon }
+import ./session
+import ./setup { Side }
 import ./views/chart { Chart }
+import ./views/rule_card { RuleCard }
 import ./views/verdict { Verdict }
 
 view Page() {
@@ -15,5 +18,15 @@ view Page() {
       <Verdict/>
       <Chart/>
     </section>
+    <div class="rules">
+      for side in Side.all {
+        <RuleCard
+          class="card {side.name}"
+          title={side.title}
+          rule={session.rule(side)}
+          on.edit={session.set_rule(side, value)}
+        />
+      }
+    </div>
   </main>
 }

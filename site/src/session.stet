@@ -28,3 +28,10 @@ pub fn odds(side: Side) -> Distribution {
     :house_rule => @house_odds
   }
 }
+
+pub fn set_rule(side: Side, chosen: Rule) {
+  match side {
+    :old_rule => @setup.old_rule = chosen
+    :house_rule => @setup.house_rule = chosen
+  }
+}

@@ -29,6 +29,23 @@ pub fn Reroll.highest_face(self) -> u8 {
   }
 }
 
+pub fn Reroll.at_most(self, limit: Face) -> Reroll {
+  match self {
+    :no => :no
+    :once(up_to) => :once(min(up_to, limit))
+    :repeatedly(up_to) => :repeatedly(min(up_to, limit))
+  }
+}
+
+pub fn Keep.at_most(self, limit: Count) -> Keep {
+  match self {
+    :all => :all
+    :highest(kept) => :highest(min(kept, limit))
+    :lowest(kept) => :lowest(min(kept, limit))
+  }
+}
+
+// Returns how many dice are kept when `count` are rolled.
 pub fn Keep.out_of(self, count: Count) -> Count {
   match self {
     :all => count

@@ -1,0 +1,40 @@
+// The changes that a rule's controls can make. Each one gives a rule that's still sound, or is
+// refused.
+import ./pool { Count, ExtraRolls, Keep, Pool, Reroll, Sides }
+import ./rule { Rule }
+
+pub type Change = bonus(Int) | add_pool | remove_pool(at: Size) | pool(at: Size, change: PoolChange)
+
+pub type PoolChange =
+  | count(Count)
+  | sides(Sides)
+  | reroll(Reroll)
+  | extra_rolls(ExtraRolls)
+  | keep(Keep)
+  | subtracted(Bool)
+
+pub fn changed(rule: Rule, change: Change) -> Rule {
+  var pools = copy rule.pools, bonus: Int = rule.bonus
+  match change {
+    :bonus(amount) => bonus = amount
+    :add_pool => pools.push(Pool { count: 1, sides: 4 })
+    :remove_pool(at) => _ = pools.remove(at)
+    :pool(at, pool_change) => pools[at] = changed_pool(pools[at], pool_change)
+  }
+
+  Rule(pools, bonus)
+}
+
+// With fewer dice no more than those are kept, and a smaller die still keeps its top face.
+fn changed_pool(pool: Pool, change: PoolChange) -> Pool {
+  claim never panics
+
+  match change {
+    :count(count) => Pool { ..pool, count, keep: pool.keep.at_most(count) }
+    :sides(sides) => Pool { ..pool, sides, reroll: pool.reroll.at_most(sides - 1) }
+    :reroll(reroll) => Pool { ..pool, reroll: reroll.at_most(pool.sides - 1) }
+    :extra_rolls(extra_rolls) => Pool { ..pool, extra_rolls }
+    :keep(keep) => Pool { ..pool, keep: keep.at_most(pool.count) }
+    :subtracted(is_subtracted) => Pool { ..pool, is_subtracted }
+  }
+}

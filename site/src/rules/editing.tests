@@ -1,0 +1,10 @@
+import ./notation
+import ./rule { Refusal }
+
+fn after(text: Str, change: Change) -> Text { notation.write(changed(notation.read(text), change)) }
+
+expect after("4d6kh3", :pool(0, :count(2))) == "2d6kh2"
+expect after("4d6kl3", :pool(0, :count(5))) == "5d6kl3"
+expect after("1d20rr<=9", :pool(0, :sides(4))) == "1d4rr<=3"
+expect after("1d20 + 1d8 + 1d6", :remove_pool(1)) == "1d20 + 1d6"
+expect after("6d100", :add_pool) fails Refusal { .. }

@@ -1,0 +1,74 @@
+import test_tabs { css, open_tab }
+
+with test_tabs
+
+test "each control changes its own rule's notation" {
+  tab = open_tab("/")
+  tab.type("Old rule dice", "5")
+  tab.type("Old rule sides", "d8")
+  tab.type("Old rule rerolls", "1s")
+  tab.type("Old rule rerolls how often", "every time")
+  tab.type("Old rule rerolls", "1s and 2s")
+  tab.type("Old rule top face", "earns up to 2 extra rolls")
+  tab.type("Old rule keeps", "the lowest 4")
+  tab.click("Old rule bonus: one less")
+  expect tab.value("Old rule notation") == "5d8rr<=2!2kl4 - 1"
+  expect tab.value("House rule notation") == "4d6ro1kh3"
+}
+
+test "typed notation sets the controls, and is tidied when the person leaves it" {
+  tab = open_tab("/")
+  tab.type("House rule notation", "2D7KH+4")
+  expect tab.value("House rule notation") == "2D7KH+4"
+  expect tab.value("House rule sides") == "d7" and tab.value("House rule keeps") == "the highest 1"
+  expect tab.value("House rule bonus") == "4"
+  tab.press("tab")
+  expect tab.value("House rule notation") == "2d7kh1 + 4"
+}
+
+test "half-typed notation stays, and the card says which rule is still in use" {
+  tab = open_tab("/")
+  tab.type("House rule notation", "2d10 +")
+  tab.press("tab")
+  expect tab.value("House rule notation") == "2d10 +"
+  expect tab.texts(css(".problem"))
+    == ["That needs a number at the end. The odds are still for 2d10."]
+
+  if each(true, false) {
+    tab.press_in("House rule notation", "escape")
+    expect tab.value("House rule notation") == "2d10"
+  } else {
+    tab.click("House rule bonus: one more")
+    expect tab.value("House rule notation") == "2d10 + 1"
+  }
+
+  expect tab.count(css(".problem")) == 0
+}
+
+test "a control that would make the rule too large is put back" {
+  tab = open_tab("/")
+  tab.type("Old rule dice", "7")
+  tab.type("Old rule sides", "d100")
+  expect tab.value("Old rule sides") == "d6"
+  expect tab.has_text(css(".problem"), "could show 700, and this page stops at 600")
+}
+
+test "groups of dice can be added up to the limit, subtracted and removed" {
+  tab = open_tab("/")
+  tab.click("More dice for Old rule")
+  tab.click("More dice for Old rule")
+  expect tab.is_disabled("More dice for Old rule")
+  tab.type("Old rule group 3 sign", "−")
+  tab.click("Remove Old rule group 2")
+  expect tab.value("Old rule notation") == "3d6 - 1d4"
+}
+
+test "a typed bonus stops at its limit, and a blank one changes nothing" {
+  tab = open_tab("/")
+  tab.type("Old rule bonus", "-500")
+  tab.press("enter")
+  expect tab.value("Old rule bonus") == "-99" and tab.is_disabled("Old rule bonus: one less")
+  tab.type("Old rule bonus", "")
+  tab.press("tab")
+  expect tab.value("Old rule bonus") == "-99" and tab.value("Old rule notation") == "3d6 - 99"
+}
