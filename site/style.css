@@ -18,6 +18,7 @@ h2 { font-family: var(--font-heading); }
 /* Whatever belongs to one of the rules takes its color from --side. */
 .old_rule { --side: var(--old-rule); }
 .house_rule { --side: var(--house-rule); }
+.opponent { --side: light-dark(#6b4d8f, #bfa4e0); }
 
 .key::before {
   content: "";
@@ -55,6 +56,16 @@ main { display: grid; grid-template-columns: minmax(0, 1fr); gap: 1rem; padding:
 .fields > div { display: flex; gap: 0.35rem; align-items: center; }
 .fields select { flex: 1; }
 .pool + .pool, .pool + .pool + .fields { margin-top: 0.3rem; padding-top: 0.65rem; border-top: 1px solid var(--border); }
+
+.questions { padding-top: 0.6rem; }
+.settings { display: flex; flex-wrap: wrap; gap: 0.6rem 1.75rem; }
+.settings > div { display: flex; align-items: center; gap: 0.6rem; white-space: nowrap; }
+.settings select { width: auto; }
+.pair { display: grid; gap: 1rem; grid-template-columns: repeat(auto-fit, minmax(min(18rem, 100%), 1fr)); }
+
+.findings { display: grid; gap: 0.4rem; }
+.finding { display: flex; gap: 0.6rem; margin: 0; }
+.finding svg { flex: none; margin-top: 0.2em; color: var(--primary-text); }
 
 @media (min-width: 62rem) {
   main { grid-template: "rules overview" auto "rules questions" 1fr / 21.5rem minmax(0, 1fr); align-items: start; }

@@ -2,6 +2,7 @@ import icons { Icon }
 import ./session
 import ./setup { Side }
 import ./views/chart { Chart }
+import ./views/questions { Questions }
 import ./views/rule_card { RuleCard }
 import ./views/verdict { Verdict }
 
@@ -28,5 +29,6 @@ view Page() {
         />
       }
     </div>
+    <Questions/>
   </main>
 }

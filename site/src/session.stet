@@ -1,18 +1,21 @@
 // The page's state, and the chances that follow from it.
 import ./odds/average { Average }
+import ./odds/contest { Ties }
 import ./odds/distribution { Distribution }
 import ./rules/chances
 import ./rules/rule { Rule }
-import ./setup { Setup, Side }
+import ./setup { Setup, Side, Target }
 
 pub var setup = Setup {}
 
 // Each rule has a live value of its own, so that its chances are worked out only when it changes.
 live old_rule = @setup.old_rule
 live house_rule = @setup.house_rule
+live opponent = @setup.opponent
 
 pub live old_odds = chances.of_rule(@old_rule)
 pub live house_odds = chances.of_rule(@house_rule)
+pub live opponent_odds = chances.of_rule(@opponent)
 pub live average_gain = Average(@house_odds).minus(Average(@old_odds))
 
 pub fn rule(side: Side) -> Rule {
@@ -35,3 +38,8 @@ pub fn set_rule(side: Side, chosen: Rule) {
     :house_rule => @setup.house_rule = chosen
   }
 }
+
+pub fn set_target(target: Target) { @setup.target = target }
+pub fn set_target_ties(ties: Ties) { @setup.target_ties = ties }
+pub fn set_opponent(chosen: Rule) { @setup.opponent = chosen }
+pub fn set_opposed_ties(ties: Ties) { @setup.opposed_ties = ties }

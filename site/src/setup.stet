@@ -1,6 +1,12 @@
 // Everything that the host can choose. All else on the page is worked out from this.
+import ./odds/contest { Ties }
 import ./rules/pool { Pool }
 import ./rules/rule { Rule }
+
+// This is beyond what any rule can roll.
+pub const max_target = 999
+
+pub type Target = Int where -max_target <= it <= max_target
 
 pub table Side | title: Str {
   old_rule     | "Old rule"
@@ -12,4 +18,8 @@ pub data Setup {
   house_rule: Rule = Rule {
     pools: [Pool { count: 4, sides: 6, reroll: :once(1), keep: :highest(3) }],
   },
-}
+  target: Target = 14,
+  target_ties: Ties = :win,
+  opponent: Rule = Rule { pools: [Pool { count: 3, sides: 6 }] },
+  opposed_ties: Ties = :draw,
+} where target_ties is :win | :lose

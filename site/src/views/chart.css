@@ -26,9 +26,23 @@ figcaption, .readout {
 .grid div { position: relative; border-top: 1px solid var(--border); }
 .grid span { position: absolute; right: calc(100% + 0.5rem); translate: 0 -50%; }
 
-.column { position: relative; flex: 1; min-width: 0; }
+.column { position: relative; flex: 1; min-width: 0; cursor: pointer; }
+.column.succeeds { background: color-mix(in srgb, var(--primary-text) 9%, transparent); }
 .column:hover { background: color-mix(in srgb, var(--foreground) 9%, transparent); }
 .tick { position: absolute; top: calc(100% + 0.35rem); left: 50%; translate: -50%; }
+
+.flag { position: absolute; inset: -0.3rem auto 0 50%; border-left: 1px dashed var(--primary-text); }
+
+.flag b {
+  position: absolute;
+  bottom: 100%;
+  padding: 0 0.4rem;
+  border-radius: 4px;
+  background: var(--primary);
+  color: var(--primary-foreground);
+  white-space: nowrap;
+  translate: -50%;
+}
 
 .bar {
   position: absolute;

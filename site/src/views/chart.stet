@@ -4,6 +4,7 @@ import ../setup { Side }
 import ../words
 
 // Draws the two rules' chances side by side, and reads out those of the result that's pointed at.
+// A click makes that result the target.
 pub view Chart() {
   var reading = Reading.exactly
   var pointed_at: Int? = none
@@ -18,7 +19,7 @@ pub view Chart() {
           </button>
         }
       </div>
-      <Readout reading={@reading} total={@pointed_at else @frame.last}/>
+      <Readout reading={@reading} total={@pointed_at else session.setup.target}/>
     </figcaption>
     <div
       class="plot"
@@ -36,6 +37,7 @@ pub view Chart() {
           reading={@reading}
           total={total}
           on.pointerenter={@pointed_at = total}
+          on.click={session.set_target(total)}
         />
       }
     </div>
@@ -46,8 +48,11 @@ view Column(frame: Frame, reading: Reading, total: Int, ...div) {
   old_height = frame.height(reading.chance(session.old_odds, total))
   house_height = frame.height(reading.chance(session.house_odds, total))
   step = frame.label_step()
+  target = session.setup.target
+  is_success = total > target or (total == target and session.setup.target_ties is :win)
 
-  <div class="column" data-total={total} ...>
+  <div class="column" class.succeeds={is_success} data-total={total} ...>
+    if total == target { <span class="flag"><b>"Target"</b></span> }
     <i class="bar old_rule" style.height="{F64(old_height) / 10.0}%"></i>
     <i class="bar house_rule" style.height="{F64(house_height) / 10.0}%"></i>
     if total % step == 0 {

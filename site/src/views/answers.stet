@@ -1,0 +1,46 @@
+// The parts that the answers to several questions share.
+import icons { Icon }
+import ../odds/chance { Chance }
+import ../odds/contest { Outcome, Ties }
+import ../odds/distribution { Distribution }
+import ../odds/matching
+import ../setup { Side }
+import ../words
+
+// One rule's answer, as a large figure and then its details.
+pub view Answer(side: Side, figure: Str, children: view()) {
+  <article class="answer {side.name}">
+    <header>
+      <h3 class="key">{side.title}</h3>
+      <strong>{figure}</strong>
+    </header>
+    children()
+  </article>
+}
+
+pub view Meter(outcome: Outcome) {
+  <div class="meter" aria-hidden="true">
+    <Segment class="win" chance={outcome.win}/>
+    <Segment class="draw" chance={outcome.draw}/>
+    <Segment class="loss" chance={outcome.loss}/>
+  </div>
+}
+
+// The styles give a segment a least width, so one that's possible always shows.
+view Segment(chance: Chance, ...i) {
+  if not chance.is_impossible() { <i style.flex-grow={chance.share_of(1000)} ...></i> }
+}
+
+// Says which flat bonus would bring the old rule closest to the house rule's chance in a contest.
+pub view EquivalentBonus(old_odds: Distribution, mark: Int, ties: Ties, house_chance: Chance) {
+  live bonus = matching.bonus(old_odds, mark, ties, house_chance)
+  live chance = contest.outcome(old_odds, mark - @bonus, ties).win
+
+  <p class="finding equivalent">
+    <Icon name={icons.scale}/>
+    <span>
+      "Here the house rule is nearest to " <b>"a flat {words.signed(@bonus)}"</b>
+      ", which would give the old rule {@chance.percent()}."
+    </span>
+  </p>
+}

@@ -1,0 +1,41 @@
+import test_tabs { BrowserTab, css, open_tab }
+
+with test_tabs
+
+fn duel(old_rule: Str, house_rule: Str, opponent: Str, ties: Str) -> BrowserTab {
+  tab = open_tab("/")
+  tab.click("Against a roll")
+  tab.type("Old rule notation", old_rule)
+  tab.type("House rule notation", house_rule)
+  tab.type("Opponent notation", opponent)
+  tab.type("A tie", ties)
+  tab
+}
+
+// Against a d4, a d6 wins 14 times in 24, ties 4 and loses 6. A d8 wins 22 in 32, ties 4 and
+// loses 6.
+test "each rule for ties gives its own chances" {
+  (ties, fractions) = each(
+    ("stands as a draw", "7/12 1/6 1/4 11/16 1/8 3/16"),
+    ("goes to the player", "3/4 1/4 13/16 3/16"),
+    ("goes to the opponent", "7/12 5/12 11/16 5/16"),
+    ("is settled by a coin", "2/3 1/3 3/4 1/4"),
+    ("is rolled again", "7/10 3/10 11/14 3/14"),
+  )
+  expect duel("d6", "d8", "d4", ties).texts(css(".answer b")).join(" ") == fractions
+}
+
+test "the flat bonus is the one that comes closest to the house rule's chance of winning" {
+  tab = duel("d6", "d8", "d4", "stands as a draw")
+  expect tab.texts(css(".answer strong")) == ["58.33%", "68.75%"]
+  expect tab.texts(css(".answer.old_rule p"))
+    == ["Wins 58.33%, exactly 7/12", "Draws 16.67%, exactly 1/6", "Loses 25.00%, exactly 1/4"]
+  expect tab.texts(css(".finding"))
+    == ["Here the house rule is nearest to a flat +1, which would give the old rule 75.00%."]
+}
+
+test "rolls that always tie aren't rolled again forever" {
+  tab = duel("d2rr1", "d4", "d2rr1", "is rolled again")
+  expect tab.texts(css(".answer b")) == ["0", "1", "0", "2/3", "1/3"]
+  expect tab.is_visible("These rolls always tie, however often they're rolled.")
+}

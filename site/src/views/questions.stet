@@ -1,0 +1,30 @@
+import widgets/tabs
+import ./opposed { Opposed }
+import ./target { AgainstTarget }
+
+table Question | label: Str {
+  target       | "Against a target"
+  opposed      | "Against a roll"
+}
+
+pub view Questions() {
+  var question = Question.target
+
+  <section class="card questions">
+    <tabs.Tabs
+      id="questions"
+      aria-label="Questions"
+      items={Question.all}
+      selected={@question}
+      on.select={@question = value}
+    >
+      view label(tab) { {tab.label} }
+    </tabs.Tabs>
+    <tabs.Panel id="questions" class="stack">
+      match @question {
+        :target => <AgainstTarget/>
+        :opposed => <Opposed/>
+      }
+    </tabs.Panel>
+  </section>
+}

@@ -1,0 +1,50 @@
+import test_tabs { BrowserTab, css, open_tab }
+
+with test_tabs
+
+fn advantage_against(target: Str) -> BrowserTab {
+  tab = open_tab("/")
+  tab.type("Old rule notation", "1d20")
+  tab.type("House rule notation", "2d20kh1")
+  tab.type("Target", target)
+  tab.press("enter")
+  tab
+}
+
+test "advantage turns an even chance into three in four" {
+  tab = advantage_against("11")
+  expect tab.texts(css(".answer strong")) == ["50.00%", "75.00%"]
+  expect tab.texts(css(".answer b")) == ["1/2", "3/4"]
+  expect tab.texts(css(".finding")) == [
+    "Here the house rule is nearest to a flat +5, which would give the old rule 75.00%.",
+    "To stay closest to the old difficulty, give the house rule a target of 15, for 51.00%.",
+  ]
+  expect tab.count(css(".succeeds")) == 10
+  expect (tab.attribute(css(".house_rule .win"), "style") else "").contains("750")
+}
+
+test "every figure follows the rule for ties" {
+  tab = advantage_against("11")
+  tab.type("A tie with the target", "fails")
+  expect tab.texts(css(".answer b")) == ["9/20", "279/400"]
+  expect tab.texts(css(".finding")) == [
+    "Here the house rule is nearest to a flat +5, which would give the old rule 70.00%.",
+    "To stay closest to the old difficulty, give the house rule a target of 15, for 43.75%.",
+  ]
+  expect tab.count(css(".succeeds")) == 9
+}
+
+test "a long shot is told apart from a target that's out of reach" {
+  tab = advantage_against("120")
+  tab.type("House rule notation", "1d20!5")
+  expect tab.texts(css(".answer strong")) == ["0%", "<0.01%"]
+  expect tab.texts(css(".answer b")) == ["0", "1/64000000"]
+  expect tab.count(css(".old_rule .win")) == 0 and tab.count(css(".house_rule .win")) == 1
+}
+
+test "a click on the chart sets the target" {
+  tab = open_tab("/")
+  tab.click(css("[data-total='15']"))
+  expect tab.value("Target") == "15" and tab.count(css("[data-total='15'] .flag")) == 1
+  expect tab.texts(css(".answer b")) == ["5/54", "1715/5184"]
+}
