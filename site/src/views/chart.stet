@@ -10,6 +10,11 @@ pub view Chart() {
   var pointed_at: Int? = none
   live frame = Frame.around(session.old_odds, session.house_odds, @reading)
 
+  fn move_target(step: Int) {
+    @pointed_at = none
+    session.set_target((session.setup.target + step).clamp(@frame.first, @frame.last))
+  }
+
   <figure>
     <figcaption>
       <div class="segmented" role="group" aria-label="What the bars show">
@@ -24,8 +29,14 @@ pub view Chart() {
     <div
       class="plot"
       class.dense={@frame.columns() > 60}
-      role="img"
-      aria-label="The chance of each result under the old rule and the house rule"
+      role="slider"
+      tabindex="0"
+      aria-label="The target, on a chart of each result's chance"
+      aria-valuenow={session.setup.target}
+      aria-valuemin={@frame.first}
+      aria-valuemax={@frame.last}
+      on.keydown.left.prevent={move_target(-1)}
+      on.keydown.right.prevent={move_target(1)}
       on.pointerleave={@pointed_at = none}
     >
       <div class="grid">
@@ -51,7 +62,7 @@ view Column(frame: Frame, reading: Reading, total: Int, ...div) {
   target = session.setup.target
   is_success = total > target or (total == target and session.setup.target_ties is :win)
 
-  <div class="column" class.succeeds={is_success} data-total={total} ...>
+  <div class="column" class.succeeds={is_success} role="presentation" data-total={total} ...>
     if total == target { <span class="flag"><b>"Target"</b></span> }
     <i class="bar old_rule" style.height="{F64(old_height) / 10.0}%"></i>
     <i class="bar house_rule" style.height="{F64(house_height) / 10.0}%"></i>

@@ -48,3 +48,11 @@ test "a click on the chart sets the target" {
   expect tab.value("Target") == "15" and tab.count(css("[data-total='15'] .flag")) == 1
   expect tab.texts(css(".answer b")) == ["5/54", "1715/5184"]
 }
+
+test "the arrow keys move the target along the chart, and stop at its end" {
+  tab = open_tab("/")
+  for _ in 0..6 { tab.press_in(css(".plot"), "right") }
+  expect tab.value("Target") == "18"
+  tab.press("left")
+  expect tab.texts(css(".readout span")) == ["Exactly 17", "Old rule 1.39%", "House rule 6.25%"]
+}
