@@ -4,7 +4,7 @@ import ./odds/contest { Ties }
 import ./odds/distribution { Distribution }
 import ./rules/chances
 import ./rules/rule { Rule }
-import ./setup { Setup, Side, Target }
+import ./setup { Percent, Setup, Side, Target }
 
 pub var setup = Setup {}
 
@@ -41,5 +41,6 @@ pub fn set_rule(side: Side, chosen: Rule) {
 
 pub fn set_target(target: Target) { @setup.target = target }
 pub fn set_target_ties(ties: Ties) { @setup.target_ties = ties }
+pub fn set_wanted(wanted: Percent) { @setup.wanted = wanted }
 pub fn set_opponent(chosen: Rule) { @setup.opponent = chosen }
 pub fn set_opposed_ties(ties: Ties) { @setup.opposed_ties = ties }

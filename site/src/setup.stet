@@ -1,4 +1,5 @@
 // Everything that the host can choose. All else on the page is worked out from this.
+import ./odds/chance { Chance }
 import ./odds/contest { Ties }
 import ./rules/pool { Pool }
 import ./rules/rule { Rule }
@@ -7,6 +8,7 @@ import ./rules/rule { Rule }
 pub const max_target = 999
 
 pub type Target = Int where -max_target <= it <= max_target
+pub type Percent = Decimal(2) where 0 <= it <= 100, "A chance is from 0% to 100%."
 
 pub table Side | title: Str {
   old_rule     | "Old rule"
@@ -20,6 +22,9 @@ pub data Setup {
   },
   target: Target = 14,
   target_ties: Ties = :win,
+  wanted: Percent = 65,
   opponent: Rule = Rule { pools: [Pool { count: 3, sides: 6 }] },
   opposed_ties: Ties = :draw,
 } where target_ties is :win | :lose
+
+pub fn Setup.wanted_chance(self) -> Chance { Chance.ratio(u32(@wanted.units), 10_000) }

@@ -1,10 +1,12 @@
 import widgets/tabs
+import ./finder { Finder }
 import ./opposed { Opposed }
 import ./target { AgainstTarget }
 
 table Question | label: Str {
   target       | "Against a target"
   opposed      | "Against a roll"
+  finder       | "Find a target"
 }
 
 pub view Questions() {
@@ -24,6 +26,7 @@ pub view Questions() {
       match @question {
         :target => <AgainstTarget/>
         :opposed => <Opposed/>
+        :finder => <Finder/>
       }
     </tabs.Panel>
   </section>

@@ -1,0 +1,8 @@
+.wanted { flex: 1 1 18rem; }
+.wanted .input { flex: none; width: 6rem; }
+.wanted [type="range"] { flex: 1; min-width: 0; }
+.settings > .segmented { gap: 0; }
+
+ol { display: grid; grid-template-columns: repeat(3, 1fr); gap: 0.4rem; margin: 0; padding: 0; list-style: none; }
+li { display: grid; margin: 0; padding: 0.3rem; border-radius: var(--radius); color: var(--muted-foreground); text-align: center; }
+li[aria-current="true"] { background: var(--card); box-shadow: inset 0 0 0 2px var(--side); color: var(--foreground); }
