@@ -1,4 +1,5 @@
-// Puts numbers and rules into plain words.
+// Writes numbers as the page shows them.
+import big { Nat }
 
 pub fn number(value: Int) -> Text {
   if value < 0 { "−{-value}" } else { "{value}" }
@@ -14,4 +15,15 @@ pub fn faces_up_to(face: Int) -> Text {
     2 => "1s and 2s"
     else => "1s to {face}s"
   }
+}
+
+pub fn with_commas(count: Nat) -> Text {
+  digits = count.decimal()
+  var text = ""
+  for at, digit in digits.bytes {
+    if at > 0 and (digits.size - at) % 3 == 0 { text.push(',') }
+    text.push_char(Char(digit))
+  }
+
+  text
 }

@@ -1,4 +1,5 @@
 import widgets/tabs
+import ./explanation { Explanations }
 import ./finder { Finder }
 import ./opposed { Opposed }
 import ./target { AgainstTarget }
@@ -7,6 +8,7 @@ table Question | label: Str {
   target       | "Against a target"
   opposed      | "Against a roll"
   finder       | "Find a target"
+  explanation  | "How it's built"
 }
 
 pub view Questions() {
@@ -27,6 +29,7 @@ pub view Questions() {
         :target => <AgainstTarget/>
         :opposed => <Opposed/>
         :finder => <Finder/>
+        :explanation => <Explanations/>
       }
     </tabs.Panel>
   </section>
