@@ -2,6 +2,7 @@ import widgets/tabs
 import ./explanation { Explanations }
 import ./finder { Finder }
 import ./opposed { Opposed }
+import ./results { Results }
 import ./target { AgainstTarget }
 
 table Question | label: Str {
@@ -9,6 +10,7 @@ table Question | label: Str {
   opposed      | "Against a roll"
   finder       | "Find a target"
   explanation  | "How it's built"
+  results      | "Every result"
 }
 
 pub view Questions() {
@@ -30,6 +32,7 @@ pub view Questions() {
         :opposed => <Opposed/>
         :finder => <Finder/>
         :explanation => <Explanations/>
+        :results => <Results/>
       }
     </tabs.Panel>
   </section>
