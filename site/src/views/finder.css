@@ -1,5 +1,5 @@
 .wanted { flex: 1 1 18rem; }
-.wanted .input { flex: none; width: 6rem; }
+.wanted .input { flex: none; width: 6rem; padding-right: 0.6rem; }
 .wanted [type="range"] { flex: 1; min-width: 0; }
 .settings > .segmented { gap: 0; }
 

@@ -21,13 +21,13 @@ pub view Opposed() {
   live house_outcome = contest.outcome(@house_margin, 0, @ties)
 
   <div class="pair">
-    <RuleCard
-      class="card opponent"
-      title="Opponent"
-      rule={session.setup.opponent}
-      on.edit={session.set_opponent(value)}
-    />
     <div class="stack">
+      <RuleCard
+        class="card opponent"
+        title="Opponent"
+        rule={session.setup.opponent}
+        on.edit={session.set_opponent(value)}
+      />
       <div class="settings">
         <div>
           "A tie"
@@ -39,6 +39,8 @@ pub view Opposed() {
           />
         </div>
       </div>
+    </div>
+    <div class="stack">
       <Duel side={:old_rule} outcome={contest.outcome(@old_margin, 0, @ties)}/>
       <Duel side={:house_rule} outcome={@house_outcome}/>
     </div>
