@@ -44,6 +44,8 @@ h2 { font-family: var(--font-heading); }
 .masthead hgroup { flex: 1 1 15rem; }
 .masthead h1 { color: inherit; font-size: 1.6rem; line-height: 1.1; }
 .masthead hgroup p { color: #c3d6cc; font-size: 0.9rem; }
+.masthead .row > button { background: #ffffff1f; color: inherit; outline-color: #edc477; }
+.masthead .row > button:hover { background: #ffffff38; }
 
 main { display: grid; grid-template-columns: minmax(0, 1fr); gap: 1rem; padding: 1rem var(--gutter) 3rem; }
 

@@ -1,9 +1,11 @@
 import icons { Icon }
+import widgets/toasts
 import ./session
 import ./setup { Side }
 import ./views/chart { Chart }
 import ./views/questions { Questions }
 import ./views/rule_card { RuleCard }
+import ./views/sharing { CopyLink }
 import ./views/verdict { Verdict }
 
 view Page() {
@@ -13,6 +15,7 @@ view Page() {
       <h1>"Odds for a House Rule"</h1>
       <p>"See what it does to the dice before the table argues about it."</p>
     </hgroup>
+    <div class="row"><CopyLink/></div>
   </header>
   <main>
     <section class="card overview" aria-label="The two rules compared">
@@ -31,4 +34,5 @@ view Page() {
     </div>
     <Questions/>
   </main>
+  <toasts.ToastList/>
 }

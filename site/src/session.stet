@@ -1,4 +1,7 @@
 // The page's state, and the chances that follow from it.
+import router
+import widgets/toasts
+import ./link
 import ./odds/average { Average }
 import ./odds/contest { Ties }
 import ./odds/distribution { Distribution }
@@ -6,7 +9,9 @@ import ./rules/chances
 import ./rules/rule { Rule }
 import ./setup { Percent, Setup, Side, Target }
 
-pub var setup = Setup {}
+pub const damaged_link = "That link is damaged, so this is the usual example."
+
+pub var setup = setup_in_address()
 
 // Each rule has a live value of its own, so that its chances are worked out only when it changes.
 live old_rule = @setup.old_rule
@@ -17,6 +22,22 @@ pub live old_odds = chances.of_rule(@old_rule)
 pub live house_odds = chances.of_rule(@house_rule)
 pub live opponent_odds = chances.of_rule(@opponent)
 pub live average_gain = Average(@house_odds).minus(Average(@old_odds))
+
+task report_damaged_link {
+  if router.query("old") is not none and link.read(router.query) is none {
+    toasts.show(damaged_link, kind: :warning, duration: 0s)
+  }
+}
+
+task follow_in_address {
+  restart on @setup
+
+  if @setup != setup_in_address() { update_address() }
+}
+
+fn setup_in_address() -> Setup { link.read(router.query) else Setup {} }
+
+pub fn update_address() { router.replace(link.write(@setup)) }
 
 pub fn rule(side: Side) -> Rule {
   match side {
