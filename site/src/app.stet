@@ -3,6 +3,7 @@ import widgets/toasts
 import ./session
 import ./setup { Side }
 import ./views/chart { Chart }
+import ./views/help { ExamplesMenu, NotationGuide }
 import ./views/questions { Questions }
 import ./views/rule_card { RuleCard }
 import ./views/sharing { CopyLink }
@@ -15,7 +16,7 @@ view Page() {
       <h1>"Odds for a House Rule"</h1>
       <p>"See what it does to the dice before the table argues about it."</p>
     </hgroup>
-    <div class="row"><CopyLink/></div>
+    <div class="row"><ExamplesMenu/><NotationGuide/><CopyLink/></div>
   </header>
   <main>
     <section class="card overview" aria-label="The two rules compared">
@@ -25,11 +26,22 @@ view Page() {
     <div class="rules">
       for side in Side.all {
         <RuleCard
+          key={session.loads}
           class="card {side.name}"
           title={side.title}
           rule={session.rule(side)}
           on.edit={session.set_rule(side, value)}
-        />
+        >
+          if side is :house_rule {
+            <button
+              class="ghost small"
+              disabled={session.rule(:old_rule) == session.rule(:house_rule)}
+              on.click={session.copy_old_rule()}
+            >
+              <Icon name={icons.copy_plus}/>"Copy the old rule"
+            </button>
+          }
+        </RuleCard>
       }
     </div>
     <Questions/>

@@ -13,6 +13,10 @@ pub const damaged_link = "That link is damaged, so this is the usual example."
 
 pub var setup = setup_in_address()
 
+// The rules' cards are keyed by this, so that a new setup clears anything that's half typed in
+// them.
+pub var loads = 0
+
 // Each rule has a live value of its own, so that its chances are worked out only when it changes.
 live old_rule = @setup.old_rule
 live house_rule = @setup.house_rule
@@ -65,3 +69,19 @@ pub fn set_target_ties(ties: Ties) { @setup.target_ties = ties }
 pub fn set_wanted(wanted: Percent) { @setup.wanted = wanted }
 pub fn set_opponent(chosen: Rule) { @setup.opponent = chosen }
 pub fn set_opposed_ties(ties: Ties) { @setup.opposed_ties = ties }
+
+pub fn copy_old_rule() {
+  load(Setup { ..@setup, house_rule: @old_rule }, "The house rule is now the same as the old one.")
+}
+
+// Replaces the whole setup, and offers to undo that.
+pub action load(chosen: Setup, notice: Text) {
+  overlap if running
+
+  before = replace(edit @setup, chosen)
+  @loads += 1
+  if await toasts.show_with_button(notice, "Undo") {
+    @setup = before
+    @loads += 1
+  }
+}

@@ -23,6 +23,7 @@ pub view Opposed() {
   <div class="pair">
     <div class="stack">
       <RuleCard
+        key={session.loads}
         class="card opponent"
         title="Opponent"
         rule={session.setup.opponent}

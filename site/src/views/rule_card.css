@@ -1,6 +1,7 @@
 section { display: grid; gap: 0.35rem; align-content: start; outline: none; }
 section.card { padding: 0.8rem 1rem 1rem; border-top: 4px solid var(--side); }
 
+header { display: flex; align-items: center; justify-content: space-between; }
 h2 { color: var(--side); font-size: 1.2rem; }
 
 .notation {

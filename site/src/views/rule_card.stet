@@ -6,7 +6,7 @@ import ./controls { Stepper }
 import ./pool_fields { PoolFields }
 
 // Edits a rule, by its notation or by its controls. Each follows the other.
-pub view RuleCard(title: Str, rule: Rule, on.edit: Rule, ...section) {
+pub view RuleCard(title: Str, rule: Rule, on.edit: Rule, children: view(), ...section) {
   // The notation is left as it's typed until the person has finished, or for as long as it's wrong.
   var draft: Text? = none
   var problem: Text? = none
@@ -38,7 +38,7 @@ pub view RuleCard(title: Str, rule: Rule, on.edit: Rule, ...section) {
   }
 
   <section aria-label={title} tabindex="-1" ...>
-    <h2>{title}</h2>
+    <header><h2>{title}</h2> children()</header>
     <input
       class="notation"
       aria-label="{title} notation"
