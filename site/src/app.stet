@@ -7,6 +7,7 @@ import ./views/help { ExamplesMenu, NotationGuide }
 import ./views/questions { Questions }
 import ./views/rule_card { RuleCard }
 import ./views/sharing { CopyLink }
+import ./views/tray { Tray }
 import ./views/verdict { Verdict }
 
 view Page() {
@@ -43,6 +44,7 @@ view Page() {
           }
         </RuleCard>
       }
+      <Tray/>
     </div>
     <Questions/>
   </main>
