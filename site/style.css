@@ -60,6 +60,7 @@ main { display: grid; grid-template-columns: minmax(0, 1fr); gap: 1rem; padding:
 .pool + .pool, .pool + .pool + .fields { margin-top: 0.3rem; padding-top: 0.65rem; border-top: 1px solid var(--border); }
 
 .questions { padding-top: 0.6rem; }
+.questions [role="tablist"] { flex-wrap: wrap; row-gap: 0; }
 .questions [role="tabpanel"] { margin-top: 1rem; }
 .settings { display: flex; flex-wrap: wrap; gap: 0.6rem 1.75rem; }
 .settings > div { display: flex; align-items: center; gap: 0.6rem; white-space: nowrap; }

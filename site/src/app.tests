@@ -17,3 +17,28 @@ test "the house rule can start again from the old one" {
   tab.click("Undo")
   expect tab.value("House rule notation") == "4d6ro1kh3"
 }
+
+const tab_labels: List<Text> = [
+  "Against a roll", "Find a target", "How it's built", "Every result", "Against a target",
+]
+
+test "the largest rules fit a phone, under every question" {
+  set_time_limit(120s)
+  tab = open_tab(
+    "/?old=-6d100-99&house=20d6ro1!4kh19%2B99&target=669&tie=win&wanted=50&foe=12d50&foe_tie=reroll"
+  )
+  tab.resize(360, 800)
+  for question in tab_labels {
+    tab.click(question)
+    expect not tab.overflows_horizontally(css("html"))
+  }
+
+  expect tab.texts(css(".answer strong")) == ["0%", "<0.01%"]
+}
+
+test "random clicking and typing breaks nothing" {
+  set_time_limit(5m)
+  tab = open_tab("/")
+  tab.click(tab_labels[each(0..5)])
+  tab.run_random_steps(40)
+}

@@ -12,6 +12,12 @@ figcaption, .readout {
   font-variant-numeric: tabular-nums;
 }
 
+/* A fixed shape keeps the chart from jumping under a finger as the figures change. */
+@media (max-width: 42rem) {
+  .readout { display: grid; grid-template-columns: auto auto; gap: 0 0.5rem; width: 100%; font-size: 0.8rem; }
+  .readout .muted { grid-column: 1 / -1; }
+}
+
 .plot {
   position: relative;
   display: flex;

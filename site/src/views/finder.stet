@@ -47,11 +47,11 @@ pub view Finder() {
         </button>
       }
     </div>
+    <TargetTies/>
   </div>
   <div class="pair">
     for side in Side.all { <Suggestion side={side}/> }
   </div>
-  <div class="settings"><TargetTies/></div>
 }
 
 // Shows the closest target between its neighbors, so that it's plain why it was picked.

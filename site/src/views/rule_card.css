@@ -1,8 +1,8 @@
-section { display: grid; gap: 0.35rem; align-content: start; outline: none; }
+section { position: relative; display: grid; gap: 0.35rem; align-content: start; outline: none; }
 section.card { padding: 0.8rem 1rem 1rem; border-top: 4px solid var(--side); }
 
-header { display: flex; align-items: center; justify-content: space-between; }
-h2 { color: var(--side); font-size: 1.2rem; }
+header { display: flex; min-height: 1.9rem; align-items: center; justify-content: space-between; }
+h2 { margin: 0; color: var(--side); font-size: 1.2rem; }
 
 .notation {
   margin-bottom: 0.3rem;
@@ -12,4 +12,18 @@ h2 { color: var(--side); font-size: 1.2rem; }
   font-weight: 600;
 }
 
-.problem { margin: 0 0 0.3rem; color: var(--destructive); font-size: 0.85rem; }
+/* This lies over the card's heading, so that no control moves when it comes or goes. */
+.problem {
+  position: absolute;
+  grid-row: 1 / 2;
+  inset: auto 0.5rem 0;
+  margin: 0;
+  padding: 0.3rem 0.5rem;
+  border: 1px solid var(--destructive);
+  border-radius: var(--radius);
+  background: color-mix(in srgb, var(--destructive) 10%, var(--card));
+  font-size: 0.8rem;
+  line-height: 1.25;
+}
+
+section:has(.problem) header { visibility: hidden; }

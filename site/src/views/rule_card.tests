@@ -72,3 +72,10 @@ test "a typed bonus stops at its limit, and a blank one changes nothing" {
   tab.press("tab")
   expect tab.value("Old rule bonus") == "-99" and tab.value("Old rule notation") == "3d6 - 99"
 }
+
+test "a problem moves no control, so a click that follows it can't miss" {
+  tab = open_tab("/")
+  before = tab.bounding_box("More dice for House rule")
+  tab.type("Old rule notation", "9000000000000000")
+  expect tab.is_visible(css(".problem")) and tab.bounding_box("More dice for House rule") == before
+}

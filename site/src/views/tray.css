@@ -15,7 +15,7 @@
 
 header, .throw { display: flex; justify-content: space-between; gap: 0.75rem; }
 header { align-items: center; }
-h2 { color: inherit; font-size: 1.2rem; }
+h2 { margin: 0; color: inherit; font-size: 1.2rem; }
 button { background: #edc477; color: var(--felt); outline-color: #edc477; }
 button:hover { background: #f7d99e; }
 

@@ -1,8 +1,7 @@
-.verdict { display: flex; align-items: center; gap: 1rem; }
+.verdict { display: grid; grid-template-columns: auto minmax(0, 1fr); align-items: center; gap: 1rem; }
 
 .worth {
   display: grid;
-  flex: none;
   place-items: center;
   width: 4.1rem;
   height: 4.6rem;
