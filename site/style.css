@@ -49,7 +49,7 @@ h2 { font-family: var(--font-heading); }
 
 main { display: grid; grid-template-columns: minmax(0, 1fr); gap: 1rem; padding: 1rem var(--gutter) 3rem; }
 
-.overview { display: grid; gap: 1rem; }
+.overview { display: grid; gap: 0.75rem; padding-bottom: 0.6rem; }
 .rules { display: grid; gap: 1rem; grid-template-columns: repeat(auto-fit, minmax(min(20rem, 100%), 1fr)); }
 
 /* Rows of controls, each with a word before it. */

@@ -34,6 +34,17 @@ pub fn Frame.around(one: Distribution, other: Distribution, reading: Reading) ->
   }
 }
 
+// Extra rolls give long tails, which squeeze the likely results into a corner. This leaves off the
+// part of each end that neither rule reaches more than once in 2,000 rolls.
+pub fn Frame.zoomed_in(self, one: Distribution, other: Distribution) -> Frame {
+  var first = @first, last = @last
+  while min(thousandths(one, first + 1), thousandths(other, first + 1)) == 1000 { first += 1 }
+  while max(thousandths(one, last), thousandths(other, last)) == 0 { last -= 1 }
+  Frame { first, last, top: @top }
+}
+
+fn thousandths(odds: Distribution, from: Int) -> Int { odds.at_least(from).share_of(1000) }
+
 pub fn Frame.columns(self) -> Int { @last - @first + 1 }
 
 // However small a chance is, its bar is tall enough to see. Only an impossible result has none.

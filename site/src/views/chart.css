@@ -18,11 +18,16 @@ figcaption, .readout {
   .readout .muted { grid-column: 1 / -1; }
 }
 
+footer { display: flex; align-items: center; justify-content: space-between; gap: 1rem; min-height: 1.5rem; }
+footer, footer label { color: var(--muted-foreground); font-size: 0.8rem; }
+footer label { flex: none; }
+.hint { margin: 0; }
+
 .plot {
   position: relative;
   display: flex;
   height: clamp(11rem, 26vh, 18rem);
-  margin: 2rem 0.25rem 1.5rem 2.5rem;
+  margin: 2rem 0.25rem 1.9rem 2.5rem;
   border-bottom: 1px solid var(--muted-foreground);
   color: var(--muted-foreground);
   font-size: 0.75rem;

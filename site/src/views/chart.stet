@@ -8,7 +8,10 @@ import ../words
 pub view Chart() {
   var reading = Reading.exactly
   var pointed_at: Int? = none
-  live frame = Frame.around(session.old_odds, session.house_odds, @reading)
+  var is_zoomed = false
+  live whole = Frame.around(session.old_odds, session.house_odds, @reading)
+  live middle = @whole.zoomed_in(session.old_odds, session.house_odds)
+  live frame = if @is_zoomed { @middle } else { @whole }
 
   fn move_target(step: Int) {
     @pointed_at = none
@@ -52,7 +55,21 @@ pub view Chart() {
         />
       }
     </div>
+    <footer>
+      <p class="hint">{hint(@frame, @whole)}</p>
+      if @middle != @whole {
+        <label><input type="checkbox" role="switch" checked={edit @is_zoomed}/>"Zoom in"</label>
+      }
+    </footer>
   </figure>
+}
+
+fn hint(shown: Frame, whole: Frame) -> Text {
+  if shown == whole {
+    return "Pick a result to make it the target. Even the rarest gets a sliver of a bar."
+  }
+
+  "Rarer results are still possible, from {words.number(whole.first)} to {words.number(whole.last)}."
 }
 
 view Column(frame: Frame, reading: Reading, total: Int, ...div) {

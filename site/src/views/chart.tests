@@ -36,3 +36,17 @@ fn heights(tab: BrowserTab, side: Str) -> List<Text> {
     style.replace("height:", "").replace(";", "").replace(" ", "")
   })
 }
+
+test "zooming in leaves off the far tails, and says that they're still possible" {
+  tab = open_tab("/")
+  expect not tab.is_visible("Zoom in")
+  tab.type("Old rule notation", "5d6")
+  tab.type("House rule notation", "1d6!5 + 9")
+  expect tab.count(css(".column")) == 41
+  tab.click("Zoom in")
+
+  // A 5 comes up once in 7,776 rolls. A 37 or more comes up 3 times, and a 36 or more 4 times.
+  expect tab.count(css(".column")) == 31
+  expect tab.count(css("[data-total='6'], [data-total='36']")) == 2
+  expect tab.is_visible("Rarer results are still possible, from 5 to 45.")
+}
