@@ -34,7 +34,7 @@ pub view Stepper(label: Str, number: Int, limit: Size, on.change: Int) {
       type="number"
       aria-label={label}
       value={number}
-      on.input={on.change(value.clamp(-limit, limit))}
+      on.change={on.change(value.clamp(-limit, limit))}
     />
     <button
       aria-label="{label}: one more"

@@ -64,5 +64,7 @@ view Duel(side: Side, outcome: Outcome) {
 }
 
 view Share(verb: Str, chance: Chance) {
-  <p>"{verb} {chance.percent()}, exactly " <b>{chance.fraction()}</b></p>
+  <p class="share">
+    <span>"{verb} {chance.percent()}"</span> ", exactly " <b>{chance.fraction()}</b>
+  </p>
 }
