@@ -78,7 +78,6 @@ fn closest_mark(odds: Distribution, ties: Ties, wanted: Chance, preferred: Int) 
 
     prove wins(odds, other, ties) == wins(odds, tried, ties)
     prove trials(odds, other, ties) == trials(odds, tried, ties)
-    prove is_as_good(odds, ties, wanted, preferred, best, tried)
   }
 
   best

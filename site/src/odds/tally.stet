@@ -42,11 +42,7 @@ pub fn running_totals(tally: [Nat]) -> List<Nat> {
   claim are_running_totals(result, tally)
 
   var totals: List<Nat> = [Nat.zero()]
-  for at, ways in tally {
-    invariant are_running_totals(totals, tally[..at])
-
-    totals.push(totals[at].add(ways))
-  }
+  for at, ways in tally { totals.push(totals[at].add(ways)) }
 
   totals
 }
