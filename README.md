@@ -54,4 +54,4 @@ The proofs are about calls that return. The notation, links, explanations, sampl
 
 In site/src, odds/ has the exact arithmetic and most of the claims, and rules/ has the dice and their notation. Neither has any state. session.stet has the page's state, and views/ draws it.
 
-The page uses Stet's look, icons, tabs, menus, toasts and data table. Stet has no part for charts here, so the bars are plain elements. It leaves out tooltips, since those wait for the pointer to rest on one bar, and the line above the chart also follows a finger and the arrow keys.
+The page uses Stet's look, icons, tabs, menus, toasts and data table. Stet has no part for charts here, so the bars are plain elements. It leaves out tooltips, since those wait for the pointer to rest on one bar, and the line above the chart also follows a tap and the arrow keys. It leaves out extra/zoomable, which would enlarge the whole picture, where "Zoom in" has to stretch one axis and relabel it.
