@@ -24,3 +24,15 @@ test "each step is explained, with the range and the average that it leads to" {
   expect tab.texts(css(".old_rule h4")) == ["Roll one d6", "Add up 3 such dice"]
   expect tab.texts(css(".outcomes b")) == ["216", "8,192"]
 }
+
+test "a penalty moves the results down, and each step's picture has its own chances" {
+  tab = open_tab("/")
+  tab.type("House rule notation", "d4ro1 - 2")
+  tab.click("How it's built")
+  expect tab.texts(css(".house_rule h4")).last() == "Subtract 2"
+  expect tab.is_visible("Every result moves down by 2 and keeps its chance.")
+  bars = tab.bounding_boxes(css(".house_rule .bars i"))
+  shapes =
+    bars.chunks(4).map(step => step.map(bar => (bar.height / step[0].height).to_fixed(0)).join(" "))
+  expect shapes == ["1 1 1 1", "1 5 5 5", "1 5 5 5"]
+}

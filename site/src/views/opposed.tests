@@ -39,3 +39,17 @@ test "rolls that always tie aren't rolled again forever" {
   expect tab.texts(css(".answer b")) == ["0", "1", "0", "2/3", "1/3"]
   expect tab.is_visible("These rolls always tie, however often they're rolled.")
 }
+
+test "the flat bonus follows the rule for ties, and of two that are as close it's the smaller" {
+  // When ties go to the player, the d8's 81.25% is halfway between the d6's 75% and, with +1,
+  // 87.5%.
+  (ties, bonus, chance) =
+    each(("goes to the player", "+0", "75.00%"), ("is rolled again", "+1", "85.71%"))
+  expect duel("d6", "d8", "d4", ties).texts(css(".finding"))
+    == ["Here the house rule is nearest to a flat {bonus}, which would give the old rule {chance}."]
+}
+
+test "the meter is divided as the wins, draws and losses are" {
+  parts = duel("d6", "d8", "d4", "stands as a draw").bounding_boxes(css(".old_rule .meter i"))
+  expect parts.map(part => (4.0 * part.width / parts[1].width).round()) == [14.0, 4.0, 6.0]
+}
