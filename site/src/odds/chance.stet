@@ -1,6 +1,7 @@
 // A chance is an exact fraction. It's rounded only as it's written out or drawn, and never so far
 // that a possible result looks impossible.
 import big { Nat }
+import ./divisor
 
 pub type Chance { pub readonly ways: Nat, pub readonly out_of: Nat }
   claim @ways.value() <= @out_of.value() and @out_of.value() > 0
@@ -37,11 +38,24 @@ pub fn Chance.share_of(self, whole: u32) -> Int {
   share?.to_int() else panic("a share is no larger than the whole")
 }
 
+// How a number of hundredths is written, so that 705 is "7.05".
+pub spec fn two_places(hundredths: Int) -> [u8] {
+  require hundredths >= 0
+
+  decimal(hundredths / 100) + "." + zero_padded(hundredths % 100, 2)
+}
+
 // Writes the chance to a hundredth of a percent, as in "16.67%".
 pub fn Chance.percent(self) -> Text {
   claim (result == "0%") == @is_impossible()
   claim (result == "100%") == @is_certain()
   claim result != "0.00%" and result != "100.00%"
+
+  // The chance is rounded to the nearest hundredth of a percent, and a half rounds up.
+  spec nearest = (20_000 * @ways.value() + @out_of.value()) / (2 * @out_of.value())
+  claim if 0 < nearest < 10_000 { result == two_places(nearest) + "%" }
+  claim if nearest == 0 and not @is_impossible() { result == "<0.01%" }
+  claim if nearest == 10_000 and not @is_certain() { result == ">99.99%" }
 
   if @is_impossible() { return "0%" }
   if @is_certain() { return "100%" }
@@ -55,15 +69,27 @@ pub fn Chance.percent(self) -> Text {
 pub fn Chance.fraction(self) -> Text {
   claim (result == "0") == @is_impossible()
   claim (result == "1") == @is_certain()
+  claim if not (@is_impossible() or @is_certain()) {
+    result == decimal(@reduced().ways.value()) + "/" + decimal(@reduced().out_of.value())
+  }
 
   if @is_impossible() { return "0" }
   if @is_certain() { return "1" }
-  common = @ways.gcd(@out_of)
-  "{quotient(@ways, common)}/{quotient(@out_of, common)}"
+  reduced = @reduced()
+  "{reduced.ways}/{reduced.out_of}"
 }
 
-fn quotient(number: Nat, divisor: Nat) -> Nat {
-  number.div_rem(divisor)?.quotient else panic("a common divisor isn't zero")
+fn Chance.reduced(self) -> Chance {
+  claim result.ways.value() * @out_of.value() == @ways.value() * result.out_of.value()
+  claim divisor.gcd(result.ways.value(), result.out_of.value()) == 1
+
+  proof divisor.leaves_no_common_factor(@ways.value(), @out_of.value())
+  common = divisor.greatest_common(@ways, @out_of)
+  Chance(quotient(@ways, common), quotient(@out_of, common))
+}
+
+fn quotient(number: Nat, common: Nat) -> Nat {
+  number.div_rem(common)?.quotient else panic("a common divisor isn't zero")
 }
 
 // How far `ways` out of `out_of` is from this chance, times both of the denominators.

@@ -15,3 +15,8 @@ test "a chance that's too small for a float is still possible, and its opposite 
   expect Chance(one, huge).fraction() == "1/1{"0".repeat(400)}"
   expect Chance(huge, huge.add(one)).percent() == ">99.99%"
 }
+
+test "the figures give way to a bound only where they'd round to nothing or to everything" {
+  written = [1, 2, 39_997, 39_998].map(ways => Chance.ratio(u32(ways), 40_000).percent())
+  expect written == ["<0.01%", "0.01%", "99.99%", ">99.99%"]
+}
