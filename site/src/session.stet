@@ -2,7 +2,7 @@
 import router
 import widgets/toasts
 import ./link
-import ./odds/average { Average }
+import ./odds/average
 import ./odds/contest { Ties }
 import ./odds/distribution { Distribution }
 import ./rules/chances
@@ -25,7 +25,7 @@ live opponent = @setup.opponent
 pub live old_odds = chances.of_rule(@old_rule)
 pub live house_odds = chances.of_rule(@house_rule)
 pub live opponent_odds = chances.of_rule(@opponent)
-pub live average_gain = Average(@house_odds).minus(Average(@old_odds))
+pub live average_gain = average.gain(@old_odds, @house_odds)
 
 task report_damaged_link {
   if router.query("old") is not none and link.read(router.query) is none {

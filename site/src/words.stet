@@ -2,10 +2,14 @@
 import big { Nat }
 
 pub fn number(value: Int) -> Text {
+  claim result == (if value < 0 { "−" } else { "" }).bytes + decimal(value.abs())
+
   if value < 0 { "−{-value}" } else { "{value}" }
 }
 
 pub fn signed(value: Int) -> Text {
+  claim result == (if value < 0 { "−" } else { "+" }).bytes + decimal(value.abs())
+
   if value < 0 { number(value) } else { "+{value}" }
 }
 

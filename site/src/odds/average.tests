@@ -17,3 +17,9 @@ test "a half goes toward zero" {
   expect Average(die(4)).nearest_whole() == 2
   expect Average(die(4).negated()).nearest_whole() == -2
 }
+
+test "the gain is the house rule's average less the old rule's, though their outcomes differ" {
+  expect gain(die(6), keeping.highest(die(4), 2, 1)).to_two_places() == "−0.38"
+  expect gain(die(6), die(7)).nearest_whole() == 0 and gain(die(6), die(9)).nearest_whole() == 1
+  expect gain(die(9), die(6)).nearest_whole() == -1
+}
