@@ -3,6 +3,7 @@
 import big { Nat }
 import ./chance { Chance }
 import ./distribution { Distribution, Split }
+import ./rolls { Rolls }
 
 pub type Ties = win | lose | coin | reroll | draw
 
@@ -54,6 +55,42 @@ pub fn outcome(odds: Distribution, mark: Int, ties: Ties) -> Outcome {
     :coin => shares(above.add(above).add(level), nothing, below.add(below).add(level))
     :reroll if not (above.is_zero() and below.is_zero()) => shares(above, nothing, below)
     :reroll | :draw => shares(above, level, below)
+  }
+}
+
+// A gap above 0 is the player's roll being higher, and a gap of 0 is the two rolls being equal.
+pub proof fn the_gap_compares_the_rolls(gap: Distribution, player: Rolls, opponent: Rolls) {
+  require gap.counts(player.minus(opponent))
+  claim gap.above(0) == player.pairs(opponent, (mine, theirs) => mine > theirs)
+  claim gap.level(0) == player.pairs(opponent, (mine, theirs) => mine == theirs)
+  claim gap.below(0) == player.pairs(opponent, (mine, theirs) => mine < theirs)
+
+  distribution.splits_the_rolls(gap, player.minus(opponent), 0)
+  count_gaps(player, opponent, margin => margin > 0, (mine, theirs) => mine > theirs)
+  count_gaps(player, opponent, margin => margin == 0, (mine, theirs) => mine == theirs)
+  count_gaps(player, opponent, margin => margin < 0, (mine, theirs) => mine < theirs)
+}
+
+proof fn count_gaps(
+  player: Rolls,
+  opponent: Rolls,
+  by_gap: fn(Int) -> Bool,
+  by_pair: fn(Int, Int) -> Bool,
+) {
+  require every mine in player.results {
+    every theirs in opponent.results { by_gap(mine - theirs) == by_pair(mine, theirs) }
+  }
+
+  claim player.minus(opponent).results.count(by_gap) == player.pairs(opponent, by_pair)
+
+  rolls.count_by_parts(
+    player.results,
+    mine => opponent.results.map(theirs => mine - theirs),
+    by_gap,
+  )
+  prove every mine in player.results {
+    opponent.results.map(theirs => mine - theirs).count(by_gap)
+      == opponent.results.count(theirs => by_pair(mine, theirs))
   }
 }
 

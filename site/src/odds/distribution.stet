@@ -1,6 +1,9 @@
 import big { Nat }
 import ./chance { Chance }
+import ./rolls { Rolls }
 import ./tally { Tally }
+
+part proofs/distribution
 
 // The chance of every result of a roll. The dice can fall in `outcomes` ways that are equally
 // likely, and `ways[i]` of those give the result `lowest + i`.
@@ -22,12 +25,24 @@ pub fn Distribution.new(lowest: Int, take ways: Tally, take outcomes: Nat) -> Di
   Distribution { lowest, ways, outcomes, running_totals }
 }
 
+// Whether each result has as many ways as there are rolls that give it, and no roll is left over.
+pub spec fn Distribution.counts(self, all: Rolls) -> Bool {
+  opaque
+
+  @outcomes.value() == all.results.size and every at in 0..@ways.size {
+    @ways[at].value() == all.results.count(roll => roll == @lowest + at)
+  }
+}
+
 pub fn Distribution.certain(total: Int) -> Distribution {
+  claim result.counts(rolls.only(total))
+
   Distribution(total, [Nat.from_u64(1)], Nat.from_u64(1))
 }
 
 pub fn Distribution.fair_die(sides: u8) -> Distribution {
   require sides > 0
+  claim result.counts(rolls.faces(1, sides))
 
   Distribution(1, List.filled(sides, Nat.from_u64(1)), Nat.from_u64(sides))
 }
@@ -76,16 +91,40 @@ pub fn Distribution.at_least(self, total: Int) -> Chance {
 }
 
 pub fn Distribution.shifted(self, bonus: Int) -> Distribution {
+  claim every all: Rolls {
+    if @counts(all) { result.counts(all.shifted(bonus)) }
+  }
+
   Distribution(@lowest + bonus, @ways, @outcomes)
 }
 
 pub fn Distribution.negated(self) -> Distribution {
+  claim every all: Rolls {
+    if @counts(all) { result.counts(all.negated()) }
+  }
+
   Distribution(-@highest(), @ways.reversed(), @outcomes)
 }
 
 pub fn Distribution.plus(self, other: Distribution) -> Distribution {
+  claim every mine: Rolls {
+    every theirs: Rolls {
+      if @counts(mine) and other.counts(theirs) { result.counts(mine.plus(theirs)) }
+    }
+  } by {
+    pairs_are_counted(self, other, result, mine, theirs)
+  }
+
   sums = tally.of_sums(@ways, other.ways)
   Distribution(@lowest + other.lowest, sums, @outcomes.mul(other.outcomes))
 }
 
-pub fn Distribution.minus(self, other: Distribution) -> Distribution { @plus(other.negated()) }
+pub fn Distribution.minus(self, other: Distribution) -> Distribution {
+  claim every mine: Rolls {
+    every theirs: Rolls {
+      if @counts(mine) and other.counts(theirs) { result.counts(mine.minus(theirs)) }
+    }
+  }
+
+  @plus(other.negated())
+}

@@ -6,26 +6,45 @@ pub type Tally = List<Nat>
 
 pub spec fn total(tally: [Nat]) -> Int { tally.sum(ways => ways.value()) }
 
+pub spec fn ways_at(tally: [Nat], at: Int) -> Int {
+  if 0 <= at < tally.size { tally[at].value() } else { 0 }
+}
+
 // Moves each of `other`'s results up by `shift`, and adds in `factor` times its ways.
 pub fn add_into(edit sum: Tally, other: [Nat], shift: Size, factor: Nat) {
   claim total(sum) == total(old sum) + factor.value() * total(other)
+  claim every at: Size {
+    ways_at(sum, at) == ways_at(old sum, at) + factor.value() * ways_at(other, at - shift)
+  }
 
   if factor.is_zero() { return }
   while sum.size < shift + other.size { sum.push(Nat.zero()) }
   for at, ways in other {
     invariant total(sum) == total(old sum) + factor.value() * total(other[..at])
+    invariant every to: Size {
+      ways_at(sum, to) == ways_at(old sum, to) + factor.value() * ways_at(other[..at], to - shift)
+    }
 
     if not ways.is_zero() { sum[shift + at] = sum[shift + at].add(ways.mul(factor)) }
   }
 }
 
+// The ways to get `sum` from one of the first `count` results of `first`, and one of `second`.
+pub spec fn ways_to_sum(first: [Nat], count: Int, second: [Nat], sum: Int) -> Int {
+  range_list(0, count).sum(at => ways_at(first, at) * ways_at(second, sum - at))
+}
+
 // Counts each sum of one result from `first` and one from `second`.
 pub fn of_sums(first: [Nat], second: [Nat]) -> Tally {
   claim total(result) == total(first) * total(second)
+  claim every sum: Size {
+    ways_at(result, sum) == ways_to_sum(first, first.size, second, sum)
+  }
 
   var sums = Tally()
   for at, ways in first {
     invariant total(sums) == total(first[..at]) * total(second)
+    invariant every sum: Size { ways_at(sums, sum) == ways_to_sum(first, at, second, sum) }
 
     add_into(edit sums, second, at, ways)
   }
