@@ -22,6 +22,40 @@ pub spec fn Rolls.minus(self, other: Rolls) -> Rolls {
   Rolls { results: @results.flat_map(mine => other.results.map(theirs => mine - theirs)) }
 }
 
+pub spec fn Rolls.highest(self, count: Int, kept: Int) -> Rolls {
+  Rolls { results: scores(@results, [], count, count - kept, count) }
+}
+
+pub spec fn Rolls.lowest(self, count: Int, kept: Int) -> Rolls {
+  Rolls { results: scores(@results, [], count, 0, kept) }
+}
+
+// Rolls `left` more dice into a hand that's in order, in every way that they could fall. Each full
+// hand scores its dice in the places `from..to`.
+pub spec fn scores(die: [Int], hand: [Int], left: Int, from: Int, to: Int) -> List<Int> {
+  decreases left
+
+  if left > 0 {
+    return die.flat_map(roll => scores(die, placed(hand, roll), left - 1, from, to))
+  }
+
+  if 0 <= from <= to <= hand.size { [hand[from..to].sum()] } else { [0] }
+}
+
+// Puts one more die in its place in a hand.
+pub spec fn placed(hand: [Int], roll: Int) -> List<Int> {
+  claim result.size == hand.size + 1
+  claim is_permutation(result, hand + [roll])
+  claim if is_in_order(hand) { is_in_order(result) }
+
+  last = hand.last() else return [roll]
+  if last <= roll { hand + [roll] } else { placed(hand[..hand.size - 1], roll) + [last] }
+}
+
+pub spec fn is_in_order(hand: [Int]) -> Bool {
+  every at in 1..hand.size { hand[at - 1] <= hand[at] }
+}
+
 // How many of the pairs of one of these rolls and one of the other's pass a test.
 pub spec fn Rolls.pairs(self, other: Rolls, is_counted: fn(Int, Int) -> Bool) -> Int {
   @results.sum(mine => other.results.count(theirs => is_counted(mine, theirs)))
