@@ -13,6 +13,8 @@ pub spec fn ways_at(tally: [Nat], at: Int) -> Int {
 // Moves each of `other`'s results up by `shift`, and adds in `factor` times its ways.
 pub fn add_into(edit sum: Tally, other: [Nat], shift: Size, factor: Nat) {
   claim total(sum) == total(old sum) + factor.value() * total(other)
+  claim sum.size
+    == if factor.value() == 0 { old sum.size } else { max(old sum.size, shift + other.size) }
   claim every at: Size {
     ways_at(sum, at) == ways_at(old sum, at) + factor.value() * ways_at(other, at - shift)
   }

@@ -2,13 +2,21 @@
 import big { Nat }
 import ../odds/distribution { Distribution }
 import ../odds/keeping
+import ../odds/rolls { Rolls }
 import ../odds/tally { Tally }
+import ./meaning
 import ./pool { Pool }
 import ./rule { Rule }
 
+part proofs/chances
+
 pub fn of_rule(rule: Rule) -> Distribution {
+  claim result.counts(meaning.of_pools(rule.pools, rule.bonus))
+
   var sum = Distribution.certain(rule.bonus)
-  for pool in rule.pools {
+  for at, pool in rule.pools {
+    invariant sum.counts(meaning.of_pools(rule.pools[..at], rule.bonus))
+
     sum = if pool.is_subtracted { sum.minus(of_pool(pool)) } else { sum.plus(of_pool(pool)) }
   }
 
@@ -16,6 +24,8 @@ pub fn of_rule(rule: Rule) -> Distribution {
 }
 
 pub fn of_pool(pool: Pool) -> Distribution {
+  claim result.counts(meaning.of_pool(pool))
+
   die = die_after_extra_rolls(pool)
   match pool.keep {
     :all | :highest(_) => keeping.highest(die, pool.count, pool.kept())
@@ -24,6 +34,12 @@ pub fn of_pool(pool: Pool) -> Distribution {
 }
 
 pub fn die_after_reroll(pool: Pool) -> Distribution {
+  claim result.counts(meaning.after_reroll(pool)) by {
+    if pool.reroll is :once(low) { rerolls_are_counted(pool.sides, low, result) }
+  }
+
+  claim result.lowest + result.ways.size - 1 == pool.sides
+
   low_faces = pool.reroll.highest_face()
   standing = Distribution.fair_die(pool.sides - low_faces).shifted(low_faces)
   if pool.reroll is not :once(_) { return standing }
@@ -33,20 +49,49 @@ pub fn die_after_reroll(pool: Pool) -> Distribution {
   var ways = Tally()
   tally.add_into(edit ways, second.ways, 0, Nat.from_u64(low_faces))
   tally.add_into(edit ways, standing.ways, low_faces, second.outcomes)
+  prove tally.total(second.ways) == pool.sides
+    and tally.total(standing.ways) == pool.sides - low_faces
+  prove tally.total(ways) == pool.sides * pool.sides
   Distribution(1, ways, second.outcomes.mul(second.outcomes))
 }
 
 // An extra roll can earn another, up to the limit, but is never rerolled for being low.
 pub fn die_after_extra_rolls(pool: Pool) -> Distribution {
+  claim result.counts(
+    meaning.with_extra_rolls(meaning.after_reroll(pool), pool.sides, pool.extra_rolls)
+  )
+
   if pool.extra_rolls == 0 { return die_after_reroll(pool) }
 
   plain = Distribution.fair_die(pool.sides)
   var extra = plain
-  for _ in 1..pool.extra_rolls { extra = adding_on_top_face(plain, extra) }
+  for made in 1..pool.extra_rolls {
+    invariant extra.counts(
+      meaning.with_extra_rolls(rolls.faces(1, pool.sides), pool.sides, made - 1)
+    )
+
+    extra = adding_on_top_face(plain, extra)
+  }
+
   adding_on_top_face(die_after_reroll(pool), extra)
 }
 
 fn adding_on_top_face(die: Distribution, extra: Distribution) -> Distribution {
+  spec top_face = die.lowest + die.ways.size - 1
+  claim every first: Rolls {
+    every more: Rolls {
+      if die.counts(first) and extra.counts(more) {
+        result.counts(meaning.adding_on(first, top_face, more))
+      }
+    }
+  } by {
+    if die.ways.size == 1 {
+      every_roll_earns_more(die, first, more)
+    } else {
+      extras_are_counted(die, extra, first, more, result)
+    }
+  }
+
   top = die.ways.size - 1
   if top == 0 { return die.plus(extra) }  // Every other face was rerolled away.
 

@@ -1,0 +1,56 @@
+// What a rule means, for the claims: every way that its dice could fall at the table. So that those
+// are equally likely, each roll that might be needed is made, even if it's then ignored.
+import ../odds/rolls { Rolls, faces }
+import ./pool { Pool }
+
+pub spec fn of_pools(pools: [Pool], bonus: Int) -> Rolls {
+  pool = pools.last() else return rolls.only(bonus)
+  before = of_pools(pools[..pools.size - 1], bonus)
+  if pool.is_subtracted { before.minus(of_pool(pool)) } else { before.plus(of_pool(pool)) }
+}
+
+pub spec fn of_pool(pool: Pool) -> Rolls {
+  die = with_extra_rolls(after_reroll(pool), pool.sides, pool.extra_rolls)
+  match pool.keep {
+    :all => die.highest(pool.count, pool.count)
+    :highest(kept) => die.highest(pool.count, kept)
+    :lowest(kept) => die.lowest(pool.count, kept)
+  }
+}
+
+pub spec fn after_reroll(pool: Pool) -> Rolls {
+  die = faces(1, pool.sides)
+  match pool.reroll {
+    :no => die
+    :once(low) => rerolled_once(die, low)
+    :repeatedly(low) => faces(low + 1, pool.sides)
+  }
+}
+
+pub spec fn rerolled_once(die: Rolls, low: Int) -> Rolls {
+  Rolls {
+    results: die.results.flat_map(first => die.results.map(second => if first <= low {
+      second
+    } else {
+      first
+    })),
+  }
+}
+
+// An extra roll is of the plain die, and can earn another while any are left.
+pub spec fn with_extra_rolls(die: Rolls, sides: Int, left: Int) -> Rolls {
+  decreases left
+
+  if left <= 0 { return die }
+  adding_on(die, sides, with_extra_rolls(faces(1, sides), sides, left - 1))
+}
+
+pub spec fn adding_on(die: Rolls, top: Int, extra: Rolls) -> Rolls {
+  Rolls {
+    results: die.results.flat_map(face => extra.results.map(more => if face == top {
+      face + more
+    } else {
+      face
+    })),
+  }
+}
