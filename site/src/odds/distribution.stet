@@ -17,9 +17,12 @@ pub type Distribution {
   // if a sum lost an outcome or counted one twice.
   claim tally.total(@ways) == @outcomes.value() and @outcomes.value() > 0
   claim tally.are_running_totals(@running_totals, @ways)
+  // The lowest and the highest result can both happen, as the page says when it names them.
+  claim tally.is_trimmed(@ways)
 
 pub fn Distribution.new(lowest: Int, take ways: Tally, take outcomes: Nat) -> Distribution {
   proved require tally.total(ways) == outcomes.value() and outcomes.value() > 0
+  proved require tally.is_trimmed(ways)
 
   running_totals = tally.running_totals(ways)
   Distribution { lowest, ways, outcomes, running_totals }

@@ -31,6 +31,7 @@ pub fn highest(die: Distribution, count: u8, kept: u8) -> Distribution {
     allow_face(edit bottoms, die.ways, face, count - kept)
   }
 
+  prove is_tallied(bottoms[count], die.ways, count - kept, die.ways.size, 0, count)
   Distribution(die.lowest * kept, bottoms[count], die.outcomes.pow(count))
 }
 
@@ -53,7 +54,7 @@ spec fn counts_every_fall(bottoms: [Tally], ways: Int) -> Bool {
 // Lets the dice show a new highest face, one die at a time. That die either doesn't show it, which
 // is counted already, or it does and is the top one of the `n`, above `n - 1` others.
 fn allow_face(edit bottoms: List<Tally>, die: [Nat], face: Size, dropped: Size) {
-  proved require face < die.size
+  proved require face < die.size and tally.is_trimmed(die)
   proved require every n in 0..bottoms.size { is_tallied(bottoms[n], die, dropped, face, 0, n) }
   proved require bottoms.size >= 2 and counts_every_fall(bottoms, tally.total(bottoms[1]))
   spec before = tally.total(old bottoms[1])
@@ -64,22 +65,24 @@ fn allow_face(edit bottoms: List<Tally>, die: [Nat], face: Size, dropped: Size) 
   for done in 0..bottoms.size {
     invariant every n in 0..bottoms.size {
       tally.total(bottoms[n]) == falls(n, done, before, after)
-        and is_tallied(bottoms[n], die, dropped, face, min(n, done), n)
+    }
+
+    invariant every n in 0..bottoms.size {
+      is_tallied(bottoms[n], die, dropped, face, min(n, done), n)
     }
 
     for n in reverse done + 1..bottoms.size {
       invariant every m in 0..bottoms.size {
         tally.total(bottoms[m]) == falls(m, if m < n { done } else { done + 1 }, before, after)
-          and is_tallied(
-            bottoms[m],
-            die,
-            dropped,
-            face,
-            min(m, if m < n { done } else { done + 1 }),
-            m,
-          )
       }
 
+      invariant every m in 0..n { is_tallied(bottoms[m], die, dropped, face, min(m, done), m) }
+      invariant every m in n..bottoms.size {
+        is_tallied(bottoms[m], die, dropped, face, done + 1, m)
+      }
+
+      prove falls(n, done + 1, before, after)
+        == falls(n, done, before, after) + die[face].value() * falls(n - 1, done, before, after)
       tally.add_into(edit bottoms[n], bottoms[n - 1], if n > dropped { face } else { 0 }, die[face])
     }
   }

@@ -20,7 +20,38 @@ pub spec fn is_as_close(
 pub fn target(odds: Distribution, ties: Ties, wanted: Chance) -> Int {
   claim every other: Int { is_as_close(odds, ties, wanted, result, other) }
 
-  closest_mark(odds, ties, wanted, if ties is :win { odds.lowest } else { odds.lowest - 1 })
+  // A lower target is as close only if this one already can't be missed.
+  claim every other: Int {
+    if other < result and is_as_close(odds, ties, wanted, other, result) {
+      wins(odds, result, ties) == trials(odds, result, ties)
+    }
+  }
+
+  // And it's never lower than it has to be for that, since the next one up can be missed.
+  claim if ties is :win | :lose {
+    wins(odds, result + 1, ties) < trials(odds, result + 1, ties)
+  }
+
+  sure = if ties is :win { odds.lowest } else { odds.lowest - 1 }
+  best = closest_mark(odds, ties, wanted, sure)
+  prove wins(odds, sure, ties) == trials(odds, sure, ties)
+  prove is_as_good(odds, ties, wanted, sure, best, sure)
+  prove best >= sure
+  prove every other: Int {
+    if other < best and is_as_close(odds, ties, wanted, other, best) { best == sure }
+  } by {
+    prove is_as_good(odds, ties, wanted, sure, best, other)
+    prove if other < sure {
+      wins(odds, other, ties) == wins(odds, sure, ties)
+        and trials(odds, other, ties) == trials(odds, sure, ties)
+    }
+  }
+
+  prove odds.below(best + 1) + (if ties is :win { 0 } else { odds.level(best + 1) })
+    >= odds.level(odds.lowest)
+    > 0
+  prove odds.below(best + 1) + odds.level(best + 1) + odds.above(best + 1) == odds.outcomes.value()
+  best
 }
 
 // Adding a bonus to the roll is the same as taking it off the mark. Of bonuses that are equally

@@ -10,6 +10,11 @@ pub spec fn ways_at(tally: [Nat], at: Int) -> Int {
   if 0 <= at < tally.size { tally[at].value() } else { 0 }
 }
 
+// Whether its first and last results can both happen.
+pub spec fn is_trimmed(tally: [Nat]) -> Bool {
+  ways_at(tally, 0) > 0 and ways_at(tally, tally.size - 1) > 0
+}
+
 // Moves each of `other`'s results up by `shift`, and adds in `factor` times its ways.
 pub fn add_into(edit sum: Tally, other: [Nat], shift: Size, factor: Nat) {
   claim total(sum) == total(old sum) + factor.value() * total(other)
@@ -47,6 +52,9 @@ pub fn of_sums(first: [Nat], second: [Nat]) -> Tally {
   for at, ways in first {
     invariant total(sums) == total(first[..at]) * total(second)
     invariant every sum: Size { ways_at(sums, sum) == ways_to_sum(first, at, second, sum) }
+    invariant if is_trimmed(first) and is_trimmed(second) {
+      if at == 0 { sums.size == 0 } else { is_trimmed(sums) }
+    }
 
     add_into(edit sums, second, at, ways)
   }

@@ -77,6 +77,8 @@ pub fn die_after_extra_rolls(pool: Pool) -> Distribution {
 }
 
 fn adding_on_top_face(die: Distribution, extra: Distribution) -> Distribution {
+  proved require extra.lowest > 0
+  claim result.lowest == die.lowest or die.ways.size == 1
   spec top_face = die.lowest + die.ways.size - 1
   claim every first: Rolls {
     every more: Rolls {

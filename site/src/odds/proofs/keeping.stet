@@ -6,7 +6,8 @@ part of keeping
 spec fn tallied(die: [Nat], dropped: Int, face: Int, done: Int, n: Int, at: Int) -> Int {
   require face >= 0 and 0 <= done <= n
   decreases (face, done)
-  claim if at < 0 { result == 0 }
+  claim result >= 0 and (at >= 0 or result == 0)
+  claim if at == 0 and tally.ways_at(die, 0) > 0 and (face > 0 or done == n) { result > 0 }
 
   if done > 0 {
     shift = if n > dropped { face } else { 0 }
@@ -22,11 +23,15 @@ spec fn tallied(die: [Nat], dropped: Int, face: Int, done: Int, n: Int, at: Int)
 }
 
 spec fn is_tallied(ways: [Nat], die: [Nat], dropped: Int, face: Int, done: Int, n: Int) -> Bool {
+  opaque
+
   require face >= 0 and 0 <= done <= n
 
-  every at: Size {
-    tally.ways_at(ways, at) == tallied(die, dropped, face, done, n, at)
-  }
+  (ways.size == 0 or tally.ways_at(ways, ways.size - 1) > 0)
+    and tally.ways_at(ways, 0) == tallied(die, dropped, face, done, n, 0)
+    and every at: Size {
+      tally.ways_at(ways, at) == tallied(die, dropped, face, done, n, at)
+    }
 }
 
 // The ways for a hand to score `total`, after `wide` more dice that show at most `top`, and then
