@@ -1,3 +1,5 @@
+import big { Nat }
+
 fn die(sides: u8) -> Distribution { Distribution.fair_die(sides) }
 
 test "the frame takes in both rules, and ends at a round percentage" {
@@ -12,4 +14,11 @@ test "no bar is taller than the chart, and the grid divides it evenly" {
   frame = Frame.around(odds, odds, :exactly)
   expect frame.height(odds.exactly(1)) <= full_height
   expect frame.grid_lines().last().map(step => step * frame.grid_lines().size) == frame.top
+}
+
+test "zooming in leaves off a low tail of exactly one in 2,000, but not one that's any likelier" {
+  (rest, first) = each((u64(1999), 2), (u64(1998), 1))
+  odds = Distribution(1, [Nat.from_u64(1), Nat.from_u64(rest)], Nat.from_u64(rest + 1))
+  zoomed = Frame.around(odds, odds, :exactly).zoomed_in(odds, odds)
+  expect zoomed.first == first and zoomed.last == 2
 }
