@@ -28,4 +28,8 @@ pub data Setup {
   opposed_ties: Ties = :draw,
 } where target_ties is :win | :lose
 
-pub fn Setup.wanted_chance(self) -> Chance { Chance.ratio(u32(@wanted.units), 10_000) }
+pub fn Setup.wanted_chance(self) -> Chance {
+  claim result.ways.value() == @wanted.units and result.out_of.value() == 100 * 100
+
+  Chance.ratio(u32(@wanted.units), 10_000)
+}

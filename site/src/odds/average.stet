@@ -2,6 +2,7 @@
 import big { Integer, Nat }
 import ./chance
 import ./distribution { Distribution }
+import ./rolls { Rolls }
 import ./tally
 
 pub type Average { sum: Integer, out_of: Integer }
@@ -24,6 +25,14 @@ pub fn Average.new(odds: Distribution) -> Average {
   }
 
   Average { sum, out_of: odds.outcomes.to_integer() }
+}
+
+pub proof fn is_the_sum_of_every_roll(odds: Distribution, all: Rolls) {
+  require odds.counts(all)
+  claim sum_of_results(odds, odds.ways.size) == all.results.sum()
+
+  distribution.no_roll_is_outside(odds, all)
+  distribution.sum_by_results(odds, all, roll => roll, odds.ways.size)
 }
 
 // How much the house rule raises the average. It's negative if the house rule lowers it.

@@ -67,6 +67,13 @@ pub fn bonus(odds: Distribution, mark: Int, ties: Ties, wanted: Chance) -> Int {
   mark - closest_mark(odds, ties, wanted, mark)
 }
 
+pub proof fn a_bonus_lowers_the_mark(odds: Distribution, added: Int, mark: Int, ties: Ties) {
+  claim if odds.shifted(added) returns moved {
+    wins(moved, mark, ties) == wins(odds, mark - added, ties)
+      and trials(moved, mark, ties) == trials(odds, mark - added, ties)
+  }
+}
+
 spec fn is_as_good(
   odds: Distribution,
   ties: Ties,
