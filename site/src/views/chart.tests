@@ -30,6 +30,34 @@ test "a one-in-a-million result still has a bar that can be seen" {
   expect bar.height >= 1.5 and bar.width >= 1.0
 }
 
+// The first chart has 60 results, the most that get pairs of bars. The next has 61, and the last is
+// as wide as any can be. Each rule can roll every result from its lowest to its highest.
+test "every possible result's bar is large enough to see and is inside the chart, on any screen" {
+  set_time_limit(120s)
+  (old_rule, old_results, house_rule, house_results, is_dense) = each(
+    ("20d3", 41, "20d2kh1%2B3d20-3", 59, false),
+    ("20d4", 61, "20d3", 41, true),
+    ("-6d100-99", 595, "6d100%2B99", 595, true),
+  )
+  tab = open_tab(
+    "/?old={old_rule}&house={house_rule}&target=40&tie=win&wanted=50&foe=d6&foe_tie=coin"
+  )
+  tab.set_reduced_motion(true)
+  expect tab.count(css(".plot.dense")) == if is_dense { 1 } else { 0 }
+  for (width, height) in [(1280, 800), (320, 568)] {
+    tab.resize(width, height)
+    chart = tab.bounding_box(css(".plot"))
+    expect chart.x >= 0.0 and chart.x + chart.width <= F64(width)
+    for (side, results) in [("old_rule", old_results), ("house_rule", house_results)] {
+      bars = tab.bounding_boxes(css(".bar.{side}")).filter(bar => bar.height > 0.0)
+      expect bars.size == results
+      expect bars.all(bar => bar.height >= 1.5 and bar.width >= 1.0)
+      expect bars.all(bar => bar.x >= chart.x and bar.x + bar.width <= chart.x + chart.width + 1.0)
+      expect bars.all(bar => bar.y >= chart.y and bar.y + bar.height <= chart.y + chart.height)
+    }
+  }
+}
+
 fn heights(tab: BrowserTab, side: Str) -> List<Text> {
   [1, 2, 3, 4, 5].map(total => {
     style = tab.attribute(css("[data-total='{total}'] .{side}"), "style") else ""
@@ -49,4 +77,14 @@ test "zooming in leaves off the far tails, and says that they're still possible"
   expect tab.count(css(".column")) == 31
   expect tab.count(css("[data-total='6'], [data-total='36']")) == 2
   expect tab.is_visible("Rarer results are still possible, from 5 to 45.")
+}
+
+test "zooming in keeps the figures for a target that it leaves off, and zooming out brings it back" {
+  tab = open_tab("/?old=5d6&house=1d6!5%2B9&target=45&tie=win&wanted=50&foe=d6&foe_tie=coin")
+  tab.click("Zoom in")
+  expect tab.count(css("[data-total='45']")) == 0
+  expect tab.texts(css(".readout span")) == ["Exactly 45", "Old rule 0%", "House rule <0.01%"]
+  tab.click("Zoom in")
+  expect tab.count(css(".column")) == 41 and tab.count(css("[data-total='45'] .flag")) == 1
+  expect not tab.is_visible("Rarer results are still possible, from 5 to 45.")
 }

@@ -53,3 +53,10 @@ test "the meter is divided as the wins, draws and losses are" {
   parts = duel("d6", "d8", "d4", "stands as a draw").bounding_boxes(css(".old_rule .meter i"))
   expect parts.map(part => (4.0 * part.width / parts[1].width).round()) == [14.0, 4.0, 6.0]
 }
+
+// The opponent's 1 to 4 come up 1, 3, 5 and 7 times in 16, so a gap that was mirrored or off by one
+// would show. Of 64 pairs a d4 wins 14 and ties 16, and of 32 a d2 + 2 wins 13 and ties 12.
+test "an opponent whose roll is lopsided is compared the right way round" {
+  tab = duel("d4", "d2 + 2", "2d4kh1", "stands as a draw")
+  expect tab.texts(css(".answer b")) == ["7/32", "1/4", "17/32", "13/32", "3/8", "7/32"]
+}

@@ -42,6 +42,14 @@ test "a long shot is told apart from a target that's out of reach" {
   expect tab.count(css(".old_rule .win")) == 0 and tab.count(css(".house_rule .win")) == 1
 }
 
+test "a long shot's part of the meter can be seen on a phone" {
+  tab = advantage_against("120")
+  tab.type("House rule notation", "1d20!5")
+  tab.resize(320, 568)
+  part = tab.bounding_box(css(".house_rule .win"))
+  expect part.width >= 3.0 and part.height >= 3.0
+}
+
 test "a click on the chart sets the target" {
   tab = open_tab("/")
   tab.click(css("[data-total='15']"))
