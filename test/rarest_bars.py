@@ -1,0 +1,181 @@
+#!/usr/bin/env python3
+"""Checks, in the built site's pixels, that every possible result's bar can be seen.
+
+A page test can measure a bar, but can't tell that it's covered by the other rule's, or is the color
+of the paper. So this takes a picture with and without each rule's bars, and expects every one of
+them to make a difference where it stands.
+"""
+import contextlib
+import functools
+import http.server
+import itertools
+import json
+import math
+import os
+import shutil
+import signal
+import subprocess
+import sys
+import tempfile
+import threading
+import time
+
+LEAST_DIFFERENCE = 24  # in red, green or blue, out of 255
+SCREENS = [(1280, 800), (320, 568)]
+
+# Each rule comes with how many results it can roll.
+CHARTS = [
+    (("3d6", 16), ("4d6ro1kh3", 16)),  # the opening chart
+    (("20d3", 41), ("20d2kh1%2B3d20-3", 59)),  # the most results that get pairs of bars
+    (("20d4", 61), ("1d61", 61)),  # the old rule's slivers are behind tall bars
+    (("1d61", 61), ("20d4", 61)),  # the house rule's are in front of them
+    (("6d100", 595), ("5d100", 496)),  # on a phone, several results share a pixel
+    (("-6d100-99", 595), ("6d100%2B99", 595)),  # the widest chart
+]
+
+# The small picture of the house rule's last step, under "How it's built".
+LAST_STEP = ".house_rule li:last-child .bars i"
+
+PICK_QUESTION = """label => [...document.querySelectorAll("[role=tab]")]
+  .find(tab => tab.textContent.trim() == label)
+  .click()"""
+
+BOXES = """selector => [...document.querySelectorAll(selector)]
+  .map(bar => bar.getBoundingClientRect())
+  .filter(box => box.height > 0)
+  .map(box => [box.left, box.top, box.right, box.bottom])"""
+
+# Returns the most that any pixel in each box differs between two pictures.
+DIFFERENCES = """async (pictures, boxes) => {
+  const [shown, hidden] = await Promise.all(pictures.map(async png => {
+    const bytes = Uint8Array.from(atob(png), letter => letter.charCodeAt(0))
+    const image = await createImageBitmap(new Blob([bytes]))
+    const canvas = new OffscreenCanvas(image.width, image.height).getContext("2d")
+    canvas.drawImage(image, 0, 0)
+    return canvas
+  }))
+  return boxes.map(box => {
+    const [a, b] = [shown, hidden].map(canvas => canvas.getImageData(...box).data)
+    return a.reduce((most, value, at) => Math.max(most, Math.abs(value - b[at])), 0)
+  })
+}"""
+
+
+class Tab:
+    """One tab of Chromium, driven through its debugging pipe."""
+
+    def __init__(self, browser):
+        self.browser, self.calls, self.session, self.unread = browser, 0, None, b""
+        target = self.call("Target.createTarget", url="about:blank")["targetId"]
+        self.session = self.call("Target.attachToTarget", targetId=target, flatten=True)["sessionId"]
+
+    def call(self, method, **params):
+        self.calls += 1
+        message = {"id": self.calls, "method": method, "params": params}
+        if self.session:
+            message["sessionId"] = self.session
+        self.browser.stdin.write(json.dumps(message).encode() + b"\0")
+        self.browser.stdin.flush()
+        while True:
+            while b"\0" not in self.unread:
+                self.unread += self.browser.stdout.read1() or sys.exit("Chromium stopped")
+            text, self.unread = self.unread.split(b"\0", 1)
+            reply = json.loads(text)
+            if reply.get("id") == self.calls:
+                return reply["result"] if "result" in reply else sys.exit(f"{method}: {reply}")
+
+    def run(self, function, *arguments):
+        code = f"({function})(...{json.dumps(arguments)})"
+        reply = self.call("Runtime.evaluate", expression=code, awaitPromise=True, returnByValue=True)
+        if "exceptionDetails" in reply:
+            sys.exit(reply["result"].get("description"))
+        return reply["result"].get("value")
+
+    def picture(self):
+        return self.call("Page.captureScreenshot")["data"]
+
+
+@contextlib.contextmanager
+def open_tab(chromium):
+    with tempfile.TemporaryDirectory(ignore_cleanup_errors=True) as profile:
+        flags = ["--headless", "--remote-debugging-pipe", f"--user-data-dir={profile}"]
+        if os.geteuid() == 0:
+            flags.append("--no-sandbox")  # Chromium won't start as root otherwise.
+
+        # Chromium expects the pipe at descriptors 3 and 4.
+        command = ["sh", "-c", 'exec "$@" 3<&0 4>&1 </dev/null >/dev/null 2>&1', "sh", chromium]
+        browser = subprocess.Popen(command + flags, stdin=subprocess.PIPE, stdout=subprocess.PIPE)
+        try:
+            yield Tab(browser)
+        finally:
+            browser.terminate()
+            browser.wait()
+
+
+def faintest(tab, selector, results):
+    """Returns the least difference that any of these bars makes to the picture."""
+    tab.run("selector => document.querySelector(selector).scrollIntoView({block: 'center', behavior: 'instant'})", selector)
+    boxes = tab.run(BOXES, selector)
+    if len(boxes) != results:
+        sys.exit(f"{selector} has {len(boxes)} bars, for {results} possible results")
+
+    show = "(selector, how) => document.querySelectorAll(selector).forEach(bar => bar.style.visibility = how)"
+    shown = tab.picture()
+    tab.run(show, selector, "hidden")
+    hidden = tab.picture()
+    tab.run(show, selector, "")
+    pixels = [
+        [int(left), int(top), math.ceil(right) - int(left), math.ceil(bottom) - int(top)]
+        for left, top, right, bottom in boxes
+    ]
+    return min(tab.run(DIFFERENCES, [shown, hidden], pixels))
+
+
+def wait_for(tab, query, selector):
+    is_ready = "(query, selector) => location.search == query && !!document.querySelector(selector)"
+    while not tab.run(is_ready, query, selector):
+        time.sleep(0.05)
+
+
+def faint_bars(tab, site):
+    """Describes each set of bars that has one too faint to see."""
+    for (old, old_results), (house, house_results) in CHARTS:
+        query = f"?old={old}&house={house}&target=40&tie=win&wanted=50&foe=d6&foe_tie=coin"
+        tab.call("Page.navigate", url=site + query)
+        wait_for(tab, query, ".bar")
+        tab.run(PICK_QUESTION, "How it's built")
+        wait_for(tab, query, LAST_STEP)
+        sets = {".bar.old_rule": old_results, ".bar.house_rule": house_results, LAST_STEP: house_results}
+        for (width, height), scheme in itertools.product(SCREENS, ["light", "dark"]):
+            screen = {"width": width, "height": height, "deviceScaleFactor": 1, "mobile": False}
+            tab.call("Emulation.setDeviceMetricsOverride", **screen)
+            tab.call("Emulation.setEmulatedMedia", features=[{"name": "prefers-color-scheme", "value": scheme}])
+            for selector, results in sets.items():
+                difference = faintest(tab, selector, results)
+                if difference < LEAST_DIFFERENCE:
+                    yield f"{query}, {width} wide, {scheme}: one of {selector} differs by {difference}"
+
+
+class Quiet(http.server.SimpleHTTPRequestHandler):
+    def log_message(self, *_):
+        pass
+
+
+def main():
+    names = [os.environ.get("CHROME"), os.environ.get("CHROME_PATH"), "chromium", "google-chrome"]
+    chromium = next((name for name in names if name and shutil.which(name)), None)
+    if not chromium:
+        with open(os.environ["SKIP_FILE"], "w") as reason:
+            reason.write("Chromium isn't on the PATH")
+        return 0
+
+    signal.signal(signal.SIGALRM, lambda *_: sys.exit("timed out"))
+    signal.alarm(240)
+    files = functools.partial(Quiet, directory=os.environ["SITE"])
+    server = http.server.ThreadingHTTPServer(("127.0.0.1", 0), files)
+    threading.Thread(target=server.serve_forever, daemon=True).start()
+    with open_tab(chromium) as tab:
+        return "\n".join(faint_bars(tab, f"http://127.0.0.1:{server.server_port}/")) or 0
+
+
+sys.exit(main())
