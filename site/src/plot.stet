@@ -60,17 +60,6 @@ pub fn Frame.around(one: Distribution, other: Distribution, reading: Reading) ->
   tallest = max(tallest_percent(one, reading), tallest_percent(other, reading))
   top = max(tallest.round_up(percent_step(tallest)), 1)
   prove top == 1 or top <= 2 * (tallest - 1)
-  prove every total: Int {
-    if top > 1 and 100 * reading.ways(one, total) > (tallest - 1) * one.outcomes.value() {
-      is_over_half(one, reading, total, top)
-    }
-  }
-
-  prove every total: Int {
-    if top > 1 and 100 * reading.ways(other, total) > (tallest - 1) * other.outcomes.value() {
-      is_over_half(other, reading, total, top)
-    }
-  }
 
   Frame { first: min(one.lowest, other.lowest), last: max(one.highest(), other.highest()), top }
 }
@@ -105,8 +94,6 @@ fn thousandths(odds: Distribution, from: Int) -> Int {
   claim (result == 1000) == is_rare(odds.below(from), odds)
   claim (result == 0) == (2000 * odds.above(from - 1) < odds.outcomes.value())
 
-  prove odds.below(from) + odds.level(from) + odds.above(from) == odds.outcomes.value()
-  prove odds.above(from - 1) == odds.level(from) + odds.above(from)
   odds.at_least(from).share_of(1000)
 }
 
@@ -134,8 +121,6 @@ pub proof fn the_likelier_bar_is_never_shorter(frame: Frame, rare: Chance, likel
   spec high = likely.share_of(100_000)
   prove (2 * low - 1) * rare.out_of.value() * likely.out_of.value()
     <= 200_000 * rare.ways.value() * likely.out_of.value()
-  prove 200_000 * likely.ways.value() * rare.out_of.value()
-    < (2 * high + 1) * rare.out_of.value() * likely.out_of.value()
   prove low <= high
 }
 
@@ -178,12 +163,8 @@ fn tallest_percent(odds: Distribution, reading: Reading) -> Int {
   } by {
     spec at = min(max(total - odds.lowest, 0), odds.ways.size - 1)
     prove reading.ways(odds, total) <= reading.ways(odds, odds.lowest + at)
-    prove shares[at] <= most
   }
 
-  spec tallest = shares.find(most) else 0
-  prove shares[tallest] == most
-  prove 100 * reading.ways(odds, odds.lowest + tallest) > (most.ceil_div(1000) - 1) * outcomes
   most.ceil_div(1000)
 }
 

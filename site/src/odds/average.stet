@@ -101,7 +101,6 @@ pub proof fn a_bonus_is_worth_itself(odds: Distribution, moved: Distribution, bo
       == sum_of_results(odds, count) + bonus * tally.total(odds.ways[..count])
   }
 
-  prove moved.outcomes.value() == odds.outcomes.value()
   prove sum_of_results(moved, moved.ways.size)
     == sum_of_results(odds, odds.ways.size) + bonus * odds.outcomes.value()
 }

@@ -88,10 +88,6 @@ proof fn count_gaps(
     mine => opponent.results.map(theirs => mine - theirs),
     by_gap,
   )
-  prove every mine in player.results {
-    opponent.results.map(theirs => mine - theirs).count(by_gap)
-      == opponent.results.count(theirs => by_pair(mine, theirs))
-  }
 }
 
 fn shares(win: Nat, draw: Nat, loss: Nat) -> Outcome {

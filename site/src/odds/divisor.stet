@@ -16,6 +16,7 @@ pub fn greatest_common(a: Nat, b: Nat) -> Nat {
 
   var dividend = a, divisor = b
   while dividend.div_rem(divisor) is some(division) {
+    // Each smaller pair has the same common divisors.
     invariant gcd(dividend.value(), divisor.value()) == gcd(a.value(), b.value())
 
     dividend = replace(edit divisor, division.remainder)
@@ -29,11 +30,7 @@ pub proof fn divides_both(a: Int, b: Int) {
   decreases b
   claim a % gcd(a, b) == 0 and b % gcd(a, b) == 0
 
-  if b > 0 {
-    divides_both(b, a % b)
-    spec g = gcd(a, b)
-    division_is_unique(a, g, a / b * (b / g) + a % b / g, 0)
-  }
+  if b > 0 { divides_both(b, a % b) }
 }
 
 pub proof fn is_greatest(a: Int, b: Int, common: Int) {
@@ -41,10 +38,7 @@ pub proof fn is_greatest(a: Int, b: Int, common: Int) {
   decreases b
   claim gcd(a, b) % common == 0
 
-  if b > 0 {
-    division_is_unique(a % b, common, a / common - a / b * (b / common), 0)
-    is_greatest(b, a % b, common)
-  }
+  if b > 0 { is_greatest(b, a % b, common) }
 }
 
 pub proof fn leaves_no_common_factor(a: Int, b: Int) {

@@ -35,22 +35,9 @@ pub fn target(odds: Distribution, ties: Ties, wanted: Chance) -> Int {
   sure = if ties is :win { odds.lowest } else { odds.lowest - 1 }
   best = closest_mark(odds, ties, wanted, sure)
   prove wins(odds, sure, ties) == trials(odds, sure, ties)
-  prove is_as_good(odds, ties, wanted, sure, best, sure)
-  prove best >= sure
-  prove every other: Int {
-    if other < best and is_as_close(odds, ties, wanted, other, best) { best == sure }
-  } by {
-    prove is_as_good(odds, ties, wanted, sure, best, other)
-    prove if other < sure {
-      wins(odds, other, ties) == wins(odds, sure, ties)
-        and trials(odds, other, ties) == trials(odds, sure, ties)
-    }
-  }
-
   prove odds.below(best + 1) + (if ties is :win { 0 } else { odds.level(best + 1) })
     >= odds.level(odds.lowest)
     > 0
-  prove odds.below(best + 1) + odds.level(best + 1) + odds.above(best + 1) == odds.outcomes.value()
   best
 }
 

@@ -14,9 +14,7 @@ pub fn of_rule(rule: Rule) -> Distribution {
   claim result.counts(meaning.of_pools(rule.pools, rule.bonus))
 
   var sum = Distribution.certain(rule.bonus)
-  for at, pool in rule.pools {
-    invariant sum.counts(meaning.of_pools(rule.pools[..at], rule.bonus))
-
+  for pool in rule.pools {
     sum = if pool.is_subtracted { sum.minus(of_pool(pool)) } else { sum.plus(of_pool(pool)) }
   }
 
@@ -87,11 +85,7 @@ fn adding_on_top_face(die: Distribution, extra: Distribution) -> Distribution {
       }
     }
   } by {
-    if die.ways.size == 1 {
-      every_roll_earns_more(die, first, more)
-    } else {
-      extras_are_counted(die, extra, first, more, result)
-    }
+    if die.ways.size > 1 { extras_are_counted(die, extra, first, more, result) }
   }
 
   top = die.ways.size - 1

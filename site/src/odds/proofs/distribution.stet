@@ -1,3 +1,4 @@
+// What follows when a distribution counts a list of rolls, and why a sum counts every pair.
 part of distribution
 
 proof fn first_results_are_counted(odds: Distribution, all: Rolls, count: Int) {
@@ -22,7 +23,6 @@ pub proof fn splits_the_rolls(odds: Distribution, all: Rolls, mark: Int) {
   claim odds.above(mark) == all.results.count(roll => roll > mark)
 
   no_roll_is_outside(odds, all)
-  first_results_are_counted(odds, all, min(max(mark - odds.lowest, 0), odds.ways.size))
   first_results_are_counted(odds, all, min(max(mark + 1 - odds.lowest, 0), odds.ways.size))
 }
 

@@ -89,6 +89,7 @@ proof fn top_die_stays_on_top(
           == finishes(die, dropped, top, rolls.placed(hand, roll), 0, narrow - 1, rest)
       }
     } by {
+      // A lower die goes in underneath it.
       prove rolls.placed(hand + [top], roll) == rolls.placed(hand, roll) + [top]
       top_die_stays_on_top(die, dropped, top, rolls.placed(hand, roll), narrow - 1, total)
     }
@@ -330,10 +331,7 @@ proof fn places(hand: [Int], roll: Int) {
       }
   }
 
-  if hand.size > 0 {
-    places(hand[..hand.size - 1], roll)
-    prove every at in 0..hand.size { hand[at] <= hand[hand.size - 1] }
-  }
+  if hand.size > 0 { places(hand[..hand.size - 1], roll) }
 }
 
 // With every face negated, a hand's order is reversed, so its lowest dice become its highest.

@@ -41,16 +41,7 @@ proof fn rerolls_are_counted(sides: Int, low: Int, odds: Distribution) {
           .sum(first => if first <= low { 1 } else if first == face { sides } else { 0 })
         == min(n, low) + if low < face <= n { sides } else { 0 }
     }
-
-    prove odds.ways[at].value() == tally.ways_at(odds.ways, at)
   }
-}
-
-proof fn every_roll_earns_more(die: Distribution, first: Rolls, more: Rolls) {
-  require die.counts(first) and die.ways.size == 1
-  claim meaning.adding_on(first, die.lowest, more) == first.plus(more)
-
-  distribution.no_roll_is_outside(die, first)
 }
 
 proof fn extras_are_counted(
