@@ -6,6 +6,7 @@ It's a web page with no server, written in Stet. Stet's pages are experimental, 
 
     stet run --watch    # serves it at http://127.0.0.1:8080, with Node 22.15 or later
     stet test           # runs the tests, some of them in Chromium
+    stet test --scripts # also checks the built site's pixels, with Python 3.10 or later
     stet prove          # proves the claims
     stet release        # writes the site to site/dist
 
@@ -40,18 +41,27 @@ A rule can have 3 groups of up to 20 dice, with up to 100 sides and 5 extra roll
 
 ## The rules that it keeps
 
-**Chances are exact fractions that add up to one.** It's proved that the chances of a rule's results add up to exactly one, and that those of a win, a draw and a loss do. That each result gets the *right* share is only tested: against a list of every way to roll small pools, known answers, and 10,000 throws of large pools. Putting a fraction in lowest terms is only tested too. Percentages are rounded, so they may not add up to 100.
+**Chances are exact fractions that add up to one.** It's proved that each result gets exactly its share of a plain list of every way that the rule's dice could fall, through rerolls, extra rolls, keeping, adding, subtracting and the bonus. The shares add up to exactly one, and so do those of a win, a draw and a loss. A written fraction is proved to equal its chance and to be in lowest terms, and a percentage to be the nearest hundredth, or else "<0.01%" or ">99.99%". So percentages may not add up to 100.
 
-**A possible result is never shown as impossible.** It's proved that a chance is written as "0%" or "0" only if it's zero, and as "100%" or "1" only if it's one. It's also proved that the chart's full range takes in every result that has a chance, and that any such chance gets a bar of at least a hundredth of the chart's height. That the page draws these is tested. "Zoom in" leaves off the far tails, and says that they're still possible.
+That list is a definition, in rules/meaning.stet and odds/rolls.stet. It takes "reroll every time" to leave the other faces equally likely. That it's what players mean is only tested: against a separate list for small pools, known answers, and 10,000 throws of large pools.
 
-**Ties follow the chosen rule.** Given the chances of a roll, or of the gap between two rolls, it's proved that ties go where the rule says, and that no rule takes an outright win from either side. Working out that gap, and passing on the rule that was picked, are tested.
+**A possible result is never shown as impossible.** It's proved that a result which the dice can roll has a chance above zero, and that a chance is written as "0%" or "0" only if it's zero, and as "100%" or "1" only if it's one. Of the chart's layout, it's proved that:
 
-**The suggested target is the closest.** It's proved that no whole number's chance comes closer to the wanted one. The same is proved of the flat bonus against a target or a roll. Which of two equally close targets is picked, and reading the wanted chance from its field, are tested. For the bonus on average, each average and the rounding are proved, and taking one average from the other is tested.
+- Its full range takes in every possible result, and both its ends are possible.
+- A possible result's bar is at least a hundredth of the chart's height, and an impossible one has none. Above that sliver, a bar is to scale within a thousandth of that height, and a likelier result's is never shorter.
+- The top is high enough for every bar, to a thousandth of a percent. Unless it's 1%, the tallest bar is over half as high.
+- "Zoom in" leaves off, at each end, the results that neither rule reaches more than once in 2,000 rolls, and no others.
 
-The proofs are about calls that return. The notation, links, explanations, sample throws and all that the page shows are only tested.
+That the page draws this layout is only tested, as is its saying that what "Zoom in" left off is still possible. Every bar is measured on charts of 60, 61 and 1,399 results, on a wide screen and a phone. test/rarest_bars.py checks on six charts that each bar changes the pixels where it stands, in light and dark. On a crowded chart several results can share a pixel, so there it's the line above the chart and the table that tell them apart.
+
+**Ties follow the chosen rule.** It's proved that ties go where the rule says, and that no rule takes an outright win from either side. Against a roll, it's proved that the outright wins, the ties and the losses are just the pairs of rolls in which the player's is higher, equal and lower. That the page passes on the rolls and the rule that were picked is only tested.
+
+**The suggested target is the closest.** It's proved that no whole number's chance comes closer to the wanted one, and that of two equally close targets the lower is suggested, though never one below the first that can't be missed. The flat bonus against a target or a roll is proved to be the closest too, and of those the nearest to 0. For the headline, it's proved that each average is that of every way to roll, that the gain is the house rule's less the old rule's, and that it's rounded and written correctly. Reading the wanted chance from its field, and the sentences around these figures, are only tested.
+
+The proofs are about calls that return. That they do is only tested, on generated rules and on the largest. The limits on a rule are checked whenever one is made. The notation, the controls, links, explanations, sample throws and all that the page shows are only tested.
 
 ## The code
 
-In site/src, odds/ has the exact arithmetic and most of the claims, and rules/ has the dice and their notation. Neither has any state. session.stet has the page's state, and views/ draws it.
+In site/src, odds/ has the exact arithmetic and most of the claims, and rules/ has the dice and their notation. Neither has any state, and each keeps its longer proofs in proofs/. promises.stet joins the claims up, from the dice to what's shown. session.stet has the page's state, and views/ draws it.
 
 The page uses Stet's look, icons, tabs, menus, toasts and data table. Stet has no part for charts here, so the bars are plain elements. It leaves out tooltips, since those wait for the pointer to rest on one bar, and the line above the chart also follows a tap and the arrow keys. It leaves out extra/zoomable, which would enlarge the whole picture, where "Zoom in" has to stretch one axis and relabel it.
