@@ -50,7 +50,7 @@ That list is a definition, in rules/meaning.stet and odds/rolls.stet. It takes "
 - Its full range takes in every possible result, and both its ends are possible.
 - A possible result's bar is at least a hundredth of the chart's height, and an impossible one has none. Above that sliver, a bar is to scale within a thousandth of that height, and a likelier result's is never shorter.
 - The top is high enough for every bar, to a thousandth of a percent. Unless it's 1%, the tallest bar is over half as high.
-- "Zoom in" leaves off, at each end, the results that neither rule reaches more than once in 2,000 rolls, and no others.
+- "Zoom in" leaves off a tail only if it comes up at most once in 2,000 rolls under each rule, and always if it's rarer than that.
 
 That the page draws this layout is only tested, as is its saying that what "Zoom in" left off is still possible. Every bar is measured on charts of 60, 61 and 1,399 results, on a wide screen and a phone. test/rarest_bars.py checks on six charts that each bar changes the pixels where it stands, in light and dark. On a crowded chart several results can share a pixel, so there it's the line above the chart and the table that tell them apart.
 

@@ -75,7 +75,7 @@ pub fn Frame.zoomed_in(self, one: Distribution, other: Distribution) -> Frame {
   claim result.last == @last
     or (is_rare(one.above(result.last), one) and is_rare(other.above(result.last), other))
 
-  // And all of it is, so one more column from either end would be too much.
+  // And nothing rarer is left on. A high tail of exactly one in 2,000 stays, as a half rounds up.
   claim not (is_rare(one.below(result.first + 1), one)
     and is_rare(other.below(result.first + 1), other))
   claim 2000 * one.above(result.last - 1) >= one.outcomes.value()
