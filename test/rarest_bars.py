@@ -5,6 +5,7 @@ A page test can measure a bar, but can't tell that it's covered by the other rul
 of the paper. So this takes a picture with and without each rule's bars, and expects every one of
 them to make a difference where it stands.
 """
+import base64
 import contextlib
 import functools
 import http.server
@@ -12,6 +13,7 @@ import itertools
 import json
 import math
 import os
+import re
 import shutil
 import signal
 import subprocess
@@ -19,6 +21,7 @@ import sys
 import tempfile
 import threading
 import time
+import zlib
 
 LEAST_DIFFERENCE = 24  # in red, green or blue, out of 255
 SCREENS = [(1280, 800), (320, 568)]
@@ -44,6 +47,8 @@ BOXES = """selector => [...document.querySelectorAll(selector)]
   .map(bar => bar.getBoundingClientRect())
   .filter(box => box.height > 0)
   .map(box => [box.left, box.top, box.right, box.bottom])"""
+
+SHOW = "(selector, how) => document.querySelectorAll(selector).forEach(bar => bar.style.visibility = how)"
 
 # Returns the most that any pixel in each box differs between two pictures.
 DIFFERENCES = """async (pictures, boxes) => {
@@ -94,6 +99,10 @@ class Tab:
     def picture(self):
         return self.call("Page.captureScreenshot")["data"]
 
+    def printout(self):
+        """Returns a PDF. As in the print dialog, background colors are left out unless asked for."""
+        return base64.b64decode(self.call("Page.printToPDF")["data"])
+
 
 @contextlib.contextmanager
 def open_tab(chromium):
@@ -112,6 +121,23 @@ def open_tab(chromium):
             browser.wait()
 
 
+def inked_shapes(pdf):
+    """Counts the shapes in a PDF that are filled with any color but white."""
+    count = 0
+    for stream in re.findall(rb"/FlateDecode[^>]*>> stream\n(.*?)\nendstream", pdf, re.S):
+        color, saved = b"0 0 0", []
+        for line in zlib.decompress(stream).splitlines():
+            if line == b"q":
+                saved.append(color)
+            elif line == b"Q" and saved:
+                color = saved.pop()
+            elif fill := re.search(rb"(\S+ \S+ \S+) rg$", line):
+                color = fill[1]
+            elif line in (b"f", b"f*") and color != b"1 1 1":
+                count += 1
+    return count
+
+
 def faintest(tab, selector, results):
     """Returns the least difference that any of these bars makes to the picture."""
     tab.run("selector => document.querySelector(selector).scrollIntoView({block: 'center', behavior: 'instant'})", selector)
@@ -119,16 +145,24 @@ def faintest(tab, selector, results):
     if len(boxes) != results:
         sys.exit(f"{selector} has {len(boxes)} bars, for {results} possible results")
 
-    show = "(selector, how) => document.querySelectorAll(selector).forEach(bar => bar.style.visibility = how)"
     shown = tab.picture()
-    tab.run(show, selector, "hidden")
+    tab.run(SHOW, selector, "hidden")
     hidden = tab.picture()
-    tab.run(show, selector, "")
+    tab.run(SHOW, selector, "")
     pixels = [
         [int(left), int(top), math.ceil(right) - int(left), math.ceil(bottom) - int(top)]
         for left, top, right, bottom in boxes
     ]
     return min(tab.run(DIFFERENCES, [shown, hidden], pixels))
+
+
+def printed(tab, selector):
+    """Returns how many of these bars put ink on the paper."""
+    shown = inked_shapes(tab.printout())
+    tab.run(SHOW, selector, "hidden")
+    hidden = inked_shapes(tab.printout())
+    tab.run(SHOW, selector, "")
+    return shown - hidden
 
 
 def wait_for(tab, query, selector):
@@ -156,6 +190,16 @@ def faint_bars(tab, site):
                     yield f"{query}, {width} wide, {scheme}: one of {selector} differs by {difference}"
 
 
+def blank_opening_chart(tab, site):
+    tab.call("Page.navigate", url=site)
+    wait_for(tab, "", ".bar")
+    if (count := printed(tab, ".bar")) != 32:
+        yield f"{count} of the opening chart's 32 bars are printed"
+    tab.call("Emulation.setEmulatedMedia", features=[{"name": "forced-colors", "value": "active"}])
+    if (difference := faintest(tab, ".bar", 32)) < LEAST_DIFFERENCE:
+        yield f"in high contrast, one of the opening chart's bars differs by {difference}"
+
+
 class Quiet(http.server.SimpleHTTPRequestHandler):
     def log_message(self, *_):
         pass
@@ -175,7 +219,8 @@ def main():
     server = http.server.ThreadingHTTPServer(("127.0.0.1", 0), files)
     threading.Thread(target=server.serve_forever, daemon=True).start()
     with open_tab(chromium) as tab:
-        return "\n".join(faint_bars(tab, f"http://127.0.0.1:{server.server_port}/")) or 0
+        site = f"http://127.0.0.1:{server.server_port}/"
+        return "\n".join([*blank_opening_chart(tab, site), *faint_bars(tab, site)]) or 0
 
 
 sys.exit(main())
