@@ -3,7 +3,8 @@
 
 A page test can measure a bar, but can't tell that it's covered by the other rule's, or is the color
 of the paper. So this takes a picture with and without each rule's bars, and expects every one of
-them to make a difference where it stands.
+them to make a difference where it stands. It does the same for all that's drawn under any question,
+in high contrast and on paper, where a browser drops background colors.
 """
 import base64
 import contextlib
@@ -39,16 +40,29 @@ CHARTS = [
 # The small picture of the house rule's last step, under "How it's built".
 LAST_STEP = ".house_rule li:last-child .bars i"
 
-PICK_QUESTION = """label => [...document.querySelectorAll("[role=tab]")]
-  .find(tab => tab.textContent.trim() == label)
-  .click()"""
+# Every bar and every part of a meter is an <i>. The keys say which color is which rule's.
+DRAWINGS = ["main i", ".key::before"]
 
-BOXES = """selector => [...document.querySelectorAll(selector)]
+QUESTIONS = """() => [...document.querySelectorAll("[role=tab]")].map(tab => tab.textContent.trim())"""
+
+PICK_QUESTION = """async label => {
+  [...document.querySelectorAll("[role=tab]")].find(tab => tab.textContent.trim() == label).click()
+  await new Promise(requestAnimationFrame)
+}"""
+
+SCROLL_TO = """selector => document.querySelector(selector)
+  .scrollIntoView({block: "center", behavior: "instant"})"""
+
+BOXES = """selector => [...document.querySelectorAll(selector.replace("::before", ""))]
   .map(bar => bar.getBoundingClientRect())
   .filter(box => box.height > 0)
   .map(box => [box.left, box.top, box.right, box.bottom])"""
 
-SHOW = "(selector, how) => document.querySelectorAll(selector).forEach(bar => bar.style.visibility = how)"
+RESTYLE = """rules => {
+  const sheet = new CSSStyleSheet()
+  sheet.replaceSync(rules)
+  document.adoptedStyleSheets = [sheet]
+}"""
 
 # Returns the most that any pixel in each box differs between two pictures.
 DIFFERENCES = """async (pictures, boxes) => {
@@ -124,45 +138,51 @@ def open_tab(chromium):
 def inked_shapes(pdf):
     """Counts the shapes in a PDF that are filled with any color but white."""
     count = 0
-    for stream in re.findall(rb"/FlateDecode[^>]*>> stream\n(.*?)\nendstream", pdf, re.S):
+    for is_packed, stream in re.findall(rb"(/FlateDecode\n)?/Length \d+>> stream\n(.*?)\nendstream", pdf, re.S):
         color, saved = b"0 0 0", []
-        for line in zlib.decompress(stream).splitlines():
+        for line in (zlib.decompress(stream) if is_packed else stream).splitlines():
             if line == b"q":
                 saved.append(color)
             elif line == b"Q" and saved:
                 color = saved.pop()
             elif fill := re.search(rb"(\S+ \S+ \S+) rg$", line):
                 color = fill[1]
+            elif line.endswith(b" scn"):
+                color = b"a pattern"
             elif line in (b"f", b"f*") and color != b"1 1 1":
                 count += 1
     return count
 
 
-def faintest(tab, selector, results):
-    """Returns the least difference that any of these bars makes to the picture."""
-    tab.run("selector => document.querySelector(selector).scrollIntoView({block: 'center', behavior: 'instant'})", selector)
-    boxes = tab.run(BOXES, selector)
-    if len(boxes) != results:
-        sys.exit(f"{selector} has {len(boxes)} bars, for {results} possible results")
+def with_and_without(tab, selector, capture):
+    shown = capture()
+    tab.run(RESTYLE, selector + " { visibility: hidden }")
+    hidden = capture()
+    tab.run(RESTYLE, "")
+    return [shown, hidden]
 
-    shown = tab.picture()
-    tab.run(SHOW, selector, "hidden")
-    hidden = tab.picture()
-    tab.run(SHOW, selector, "")
+
+def faintest(tab, selector, boxes):
+    """Returns the least difference that any of these bars makes to the picture."""
     pixels = [
         [int(left), int(top), math.ceil(right) - int(left), math.ceil(bottom) - int(top)]
         for left, top, right, bottom in boxes
     ]
-    return min(tab.run(DIFFERENCES, [shown, hidden], pixels))
+    return min(tab.run(DIFFERENCES, with_and_without(tab, selector, tab.picture), pixels))
 
 
 def printed(tab, selector):
     """Returns how many of these bars put ink on the paper."""
-    shown = inked_shapes(tab.printout())
-    tab.run(SHOW, selector, "hidden")
-    hidden = inked_shapes(tab.printout())
-    tab.run(SHOW, selector, "")
+    shown, hidden = map(inked_shapes, with_and_without(tab, selector, tab.printout))
     return shown - hidden
+
+
+def set_screen(tab, width, height, scheme, forced_colors="none"):
+    screen = {"width": width, "height": height, "deviceScaleFactor": 1, "mobile": False}
+    tab.call("Emulation.setDeviceMetricsOverride", **screen)
+    media = {"prefers-color-scheme": scheme, "forced-colors": forced_colors}
+    features = [{"name": name, "value": value} for name, value in media.items()]
+    tab.call("Emulation.setEmulatedMedia", features=features)
 
 
 def wait_for(tab, query, selector):
@@ -181,23 +201,37 @@ def faint_bars(tab, site):
         wait_for(tab, query, LAST_STEP)
         sets = {".bar.old_rule": old_results, ".bar.house_rule": house_results, LAST_STEP: house_results}
         for (width, height), scheme in itertools.product(SCREENS, ["light", "dark"]):
-            screen = {"width": width, "height": height, "deviceScaleFactor": 1, "mobile": False}
-            tab.call("Emulation.setDeviceMetricsOverride", **screen)
-            tab.call("Emulation.setEmulatedMedia", features=[{"name": "prefers-color-scheme", "value": scheme}])
+            set_screen(tab, width, height, scheme)
             for selector, results in sets.items():
-                difference = faintest(tab, selector, results)
+                tab.run(SCROLL_TO, selector)
+                boxes = tab.run(BOXES, selector)
+                if len(boxes) != results:
+                    sys.exit(f"{selector} has {len(boxes)} bars, for {results} possible results")
+                difference = faintest(tab, selector, boxes)
                 if difference < LEAST_DIFFERENCE:
                     yield f"{query}, {width} wide, {scheme}: one of {selector} differs by {difference}"
 
 
-def blank_opening_chart(tab, site):
-    tab.call("Page.navigate", url=site)
-    wait_for(tab, "", ".bar")
-    if (count := printed(tab, ".bar")) != 32:
-        yield f"{count} of the opening chart's 32 bars are printed"
-    tab.call("Emulation.setEmulatedMedia", features=[{"name": "forced-colors", "value": "active"}])
-    if (difference := faintest(tab, ".bar", 32)) < LEAST_DIFFERENCE:
-        yield f"in high contrast, one of the opening chart's bars differs by {difference}"
+def dropped_drawings(tab, site):
+    """Describes each kind of drawing that's missing in high contrast or on paper."""
+    for old, house in [("3d6", "4d6ro1kh3"), ("20d4", "1d61")]:
+        query = f"?old={old}&house={house}&target=14&tie=win&wanted=50&foe=4d6&foe_tie=draw"
+        tab.call("Page.navigate", url=site + query)
+        wait_for(tab, query, ".bar")
+        for question, selector in itertools.product(tab.run(QUESTIONS), DRAWINGS):
+            where = f"{old} and {house}, {question}"
+            tab.run(PICK_QUESTION, question)
+            for scheme in ["light", "dark"]:
+                set_screen(tab, 1280, 1400, scheme, forced_colors="active")
+                boxes = tab.run(BOXES, selector)
+                difference = faintest(tab, selector, boxes)
+                if difference < LEAST_DIFFERENCE:
+                    yield f"{where}, {scheme} high contrast: one of {selector} differs by {difference}"
+
+            set_screen(tab, 1280, 1400, "light")
+            count = printed(tab, selector)
+            if count < len(boxes):
+                yield f"{where}: {count} of the {len(boxes)} {selector} are printed"
 
 
 class Quiet(http.server.SimpleHTTPRequestHandler):
@@ -220,7 +254,7 @@ def main():
     threading.Thread(target=server.serve_forever, daemon=True).start()
     with open_tab(chromium) as tab:
         site = f"http://127.0.0.1:{server.server_port}/"
-        return "\n".join([*blank_opening_chart(tab, site), *faint_bars(tab, site)]) or 0
+        return "\n".join([*faint_bars(tab, site), *dropped_drawings(tab, site)]) or 0
 
 
 sys.exit(main())
