@@ -30,6 +30,9 @@ h2 { font-family: var(--font-heading); }
   background: var(--side);
 }
 
+/* Every bar and meter is an <i> with a background, which high contrast and printers would drop. */
+i, .key::before { forced-color-adjust: none; print-color-adjust: exact; }
+
 .masthead {
   display: flex;
   flex-wrap: wrap;
