@@ -25,6 +25,7 @@ import time
 import zlib
 
 LEAST_DIFFERENCE = 24  # in red, green or blue, out of 255
+MOST_TINT = 24  # how far a rule's mark may be from the color of its key, in the same units
 SCREENS = [(1280, 800), (320, 568)]
 
 # Each rule comes with how many results it can roll.
@@ -76,6 +77,27 @@ DIFFERENCES = """async (pictures, boxes) => {
   return boxes.map(box => {
     const [a, b] = [shown, hidden].map(canvas => canvas.getImageData(...box).data)
     return a.reduce((most, value, at) => Math.max(most, Math.abs(value - b[at])), 0)
+  })
+}"""
+
+# Returns those of the results that have no pixel of this rule's own color in their part of the chart.
+UNMARKED = """async (png, side, totals, most_tint) => {
+  const bytes = Uint8Array.from(atob(png), letter => letter.charCodeAt(0))
+  const image = await createImageBitmap(new Blob([bytes]))
+  const canvas = new OffscreenCanvas(image.width, image.height).getContext("2d")
+  const key = getComputedStyle(document.querySelector(`.readout .${side}`), "::before")
+  canvas.fillStyle = key.backgroundColor
+  canvas.fillRect(0, 0, 1, 1)
+  const color = canvas.getImageData(0, 0, 1, 1).data.slice(0, 3)
+  canvas.drawImage(image, 0, 0)
+
+  const labels = document.querySelector(".tick:not(.wide-only)").getBoundingClientRect()
+  return totals.filter(total => {
+    const column = document.querySelector(`[data-total="${total}"]`).getBoundingClientRect()
+    const left = Math.floor(column.left), width = Math.ceil(column.right) - left
+    const pixels = canvas.getImageData(left, column.top, width, labels.top - column.top).data
+    const is_own_color = at => color.every((part, i) => Math.abs(pixels[at + i] - part) <= most_tint)
+    return !pixels.some((_, at) => at % 4 == 0 && is_own_color(at))
   })
 }"""
 
@@ -212,6 +234,16 @@ def faint_bars(tab, site):
                     yield f"{query}, {width} wide, {scheme}: one of {selector} differs by {difference}"
 
 
+def hidden_tails(tab, site):
+    query = "?old=20d30&house=6d100&target=300&tie=win&wanted=50&foe=d6&foe_tie=coin"
+    tab.call("Page.navigate", url=site + query)
+    wait_for(tab, query, ".bar")
+    set_screen(tab, 320, 568, "light")
+    tab.run(SCROLL_TO, ".plot")
+    if totals := tab.run(UNMARKED, tab.picture(), "old_rule", [100, 310, 500], MOST_TINT):
+        yield f"beside 6d100, nothing in the old rule's color shows that 20d30 can roll {totals}"
+
+
 def dropped_drawings(tab, site):
     """Describes each kind of drawing that's missing in high contrast or on paper."""
     for old, house in [("3d6", "4d6ro1kh3"), ("20d4", "1d61")]:
@@ -254,7 +286,7 @@ def main():
     threading.Thread(target=server.serve_forever, daemon=True).start()
     with open_tab(chromium) as tab:
         site = f"http://127.0.0.1:{server.server_port}/"
-        return "\n".join([*faint_bars(tab, site), *dropped_drawings(tab, site)]) or 0
+        return "\n".join([*faint_bars(tab, site), *hidden_tails(tab, site), *dropped_drawings(tab, site)]) or 0
 
 
 sys.exit(main())
