@@ -3,8 +3,11 @@
 
 A page test can measure a bar, but can't tell that it's covered by the other rule's, or is the color
 of the paper. So this takes a picture with and without each rule's bars, and expects every one of
-them to make a difference where it stands. It does the same for all that's drawn under any question,
-in high contrast and on paper, where a browser drops background colors.
+them to make a difference where it stands. A shade alone doesn't say whose result it is, so each also
+has to have some of its own rule's color.
+
+A browser drops background colors in high contrast and on paper, so there it looks for all that's
+drawn under every question.
 """
 import base64
 import contextlib
@@ -35,6 +38,7 @@ CHARTS = [
     (("20d4", 61), ("1d61", 61)),  # the old rule's slivers are behind tall bars
     (("1d61", 61), ("20d4", 61)),  # the house rule's are in front of them
     (("6d100", 595), ("5d100", 496)),  # on a phone, several results share a pixel
+    (("20d30", 581), ("6d100", 595)),  # both rules' slivers are in the same place
     (("-6d100-99", 595), ("6d100%2B99", 595)),  # the widest chart
 ]
 
@@ -80,8 +84,8 @@ DIFFERENCES = """async (pictures, boxes) => {
   })
 }"""
 
-# Returns those of the results that have no pixel of this rule's own color in their part of the chart.
-UNMARKED = """async (png, side, totals, most_tint) => {
+# Returns the results that have a bar for this rule, but no pixel of its key's color above the labels.
+UNMARKED = """async (png, side, most_tint) => {
   const bytes = Uint8Array.from(atob(png), letter => letter.charCodeAt(0))
   const image = await createImageBitmap(new Blob([bytes]))
   const canvas = new OffscreenCanvas(image.width, image.height).getContext("2d")
@@ -92,13 +96,14 @@ UNMARKED = """async (png, side, totals, most_tint) => {
   canvas.drawImage(image, 0, 0)
 
   const labels = document.querySelector(".tick:not(.wide-only)").getBoundingClientRect()
-  return totals.filter(total => {
-    const column = document.querySelector(`[data-total="${total}"]`).getBoundingClientRect()
+  const bars = [...document.querySelectorAll(`.bar.${side}`)].filter(bar => bar.offsetHeight > 0)
+  return bars.filter(bar => {
+    const column = bar.parentElement.getBoundingClientRect()
     const left = Math.floor(column.left), width = Math.ceil(column.right) - left
     const pixels = canvas.getImageData(left, column.top, width, labels.top - column.top).data
     const is_own_color = at => color.every((part, i) => Math.abs(pixels[at + i] - part) <= most_tint)
     return !pixels.some((_, at) => at % 4 == 0 && is_own_color(at))
-  })
+  }).map(bar => bar.parentElement.dataset.total)
 }"""
 
 
@@ -133,7 +138,7 @@ class Tab:
         return reply["result"].get("value")
 
     def picture(self):
-        return self.call("Page.captureScreenshot")["data"]
+        return self.call("Page.captureScreenshot", optimizeForSpeed=True)["data"]
 
     def printout(self):
         """Returns a PDF. As in the print dialog, background colors are left out unless asked for."""
@@ -214,7 +219,7 @@ def wait_for(tab, query, selector):
 
 
 def faint_bars(tab, site):
-    """Describes each set of bars that has one too faint to see."""
+    """Describes each set of bars that has one too faint to see, or to tell from the other rule's."""
     for (old, old_results), (house, house_results) in CHARTS:
         query = f"?old={old}&house={house}&target=40&tie=win&wanted=50&foe=d6&foe_tie=coin"
         tab.call("Page.navigate", url=site + query)
@@ -233,15 +238,11 @@ def faint_bars(tab, site):
                 if difference < LEAST_DIFFERENCE:
                     yield f"{query}, {width} wide, {scheme}: one of {selector} differs by {difference}"
 
-
-def hidden_tails(tab, site):
-    query = "?old=20d30&house=6d100&target=300&tie=win&wanted=50&foe=d6&foe_tie=coin"
-    tab.call("Page.navigate", url=site + query)
-    wait_for(tab, query, ".bar")
-    set_screen(tab, 320, 568, "light")
-    tab.run(SCROLL_TO, ".plot")
-    if totals := tab.run(UNMARKED, tab.picture(), "old_rule", [100, 310, 500], MOST_TINT):
-        yield f"beside 6d100, nothing in the old rule's color shows that 20d30 can roll {totals}"
+            tab.run(SCROLL_TO, ".plot")
+            picture = tab.picture()
+            for side in ["old_rule", "house_rule"]:
+                if totals := tab.run(UNMARKED, picture, side, MOST_TINT):
+                    yield f"{query}, {width} wide, {scheme}: {len(totals)} results lack {side}'s color"
 
 
 def dropped_drawings(tab, site):
@@ -286,7 +287,7 @@ def main():
     threading.Thread(target=server.serve_forever, daemon=True).start()
     with open_tab(chromium) as tab:
         site = f"http://127.0.0.1:{server.server_port}/"
-        return "\n".join([*faint_bars(tab, site), *hidden_tails(tab, site), *dropped_drawings(tab, site)]) or 0
+        return "\n".join([*faint_bars(tab, site), *dropped_drawings(tab, site)]) or 0
 
 
 sys.exit(main())
