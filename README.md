@@ -52,7 +52,7 @@ That list is a definition, in rules/meaning.stet and odds/rolls.stet. It takes "
 - The top is high enough for every bar, to a thousandth of a percent. Unless it's 1%, the tallest bar is over half as high.
 - "Zoom in" leaves off a tail only if it comes up at most once in 2,000 rolls under each rule, and always if it's rarer than that.
 
-That the page draws this layout is only tested, as is its saying that what "Zoom in" left off is still possible. Every bar is measured on charts of 60, 61 and 1,399 results, on a wide screen and a phone. test/rarest_bars.py checks on six charts that each bar changes the pixels where it stands, in light and dark. On a crowded chart several results can share a pixel, so there it's the line above the chart and the table that tell them apart.
+That the page draws this layout is only tested, as is its saying that what "Zoom in" left off is still possible. Every bar is measured on charts of 60, 61 and 1,399 results, on a wide screen and a phone. On a chart of over 60 results the two rules' bars overlap, so each rule also has a stripe under all that it can roll. test/rarest_bars.py checks on seven charts that each bar changes the pixels where it stands and that each result shows in its own rule's color, in light and dark. On two, it checks that every bar, meter and key shows in high contrast and on paper. On a crowded chart several results can share a pixel, which can hide that one of them is impossible, so there it's the line above the chart and the table that tell them apart.
 
 **Ties follow the chosen rule.** It's proved that ties go where the rule says, and that no rule takes an outright win from either side. Against a roll, it's proved that the outright wins, the ties and the losses are just the pairs of rolls in which the player's is higher, equal and lower. That the page passes on the rolls and the rule that were picked is only tested.
 

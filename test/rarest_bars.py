@@ -99,7 +99,9 @@ UNMARKED = """async (png, side, most_tint) => {
   const bars = [...document.querySelectorAll(`.bar.${side}`)].filter(bar => bar.offsetHeight > 0)
   return bars.filter(bar => {
     const column = bar.parentElement.getBoundingClientRect()
-    const left = Math.floor(column.left), width = Math.ceil(column.right) - left
+    // A bar is at least a pixel wide, even where its column isn't.
+    const right = Math.max(column.right, bar.getBoundingClientRect().right)
+    const left = Math.floor(column.left), width = Math.ceil(right) - left
     const pixels = canvas.getImageData(left, column.top, width, labels.top - column.top).data
     const is_own_color = at => color.every((part, i) => Math.abs(pixels[at + i] - part) <= most_tint)
     return !pixels.some((_, at) => at % 4 == 0 && is_own_color(at))

@@ -71,6 +71,12 @@ footer label { flex: none; }
 /* There's no room for pairs of bars, so the two rules overlap and show through each other. */
 .dense .bar { left: 0; width: 100%; border-radius: 0; opacity: 0.62; }
 
+/* One sliver can't be seen behind another, so each rule also gets a stripe of its own. */
+.stripe { position: absolute; left: 0; width: 100%; min-width: 1px; height: 3px; background: var(--side); }
+.stripe.old_rule { top: calc(100% + 3px); }
+.stripe.house_rule { top: calc(100% + 7px); }
+.dense .tick { top: calc(100% + 12px); }
+
 @media (prefers-reduced-motion: no-preference) {
   .plot:not(.dense) .bar { transition: height 0.25s ease-out; }
 }

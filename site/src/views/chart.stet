@@ -31,7 +31,7 @@ pub view Chart() {
     </figcaption>
     <div
       class="plot"
-      class.dense={@frame.columns() > 60}
+      class.dense={is_dense(@frame)}
       role="slider"
       tabindex="0"
       aria-label="The target, on a chart of each result's chance"
@@ -64,7 +64,14 @@ pub view Chart() {
   </figure>
 }
 
+// Whether there are too many results for each to have a pair of bars.
+fn is_dense(frame: Frame) -> Bool { frame.columns() > 60 }
+
 fn hint(shown: Frame, whole: Frame) -> Text {
+  if shown == whole and is_dense(shown) {
+    return "Pick a result to make it the target. The two stripes mark all that each rule can roll."
+  }
+
   if shown == whole {
     return "Pick a result to make it the target. Even the rarest gets a sliver of a bar."
   }
@@ -83,6 +90,13 @@ view Column(frame: Frame, reading: Reading, total: Int, ...div) {
     if total == target { <span class="flag"><b>"Target"</b></span> }
     <i class="bar old_rule" style.height="{F64(old_height) / 10.0}%"></i>
     <i class="bar house_rule" style.height="{F64(house_height) / 10.0}%"></i>
+    if is_dense(frame) {
+      for side in Side.all {
+        if not session.odds(side).exactly(total).is_impossible() {
+          <i class="stripe {side.name}"></i>
+        }
+      }
+    }
     if total % step == 0 {
       <span class="tick" class.wide-only={total % (2 * step) != 0 and frame.columns() > 12}>
         {words.number(total)}

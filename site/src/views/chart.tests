@@ -58,6 +58,17 @@ test "every possible result's bar is large enough to see and is inside the chart
   }
 }
 
+test "on a crowded chart, each rule's stripe marks just what it can roll, under either reading" {
+  tab = open_tab("/?old=1d40!1&house=20d3&target=40&tie=win&wanted=50&foe=d6&foe_tie=coin")
+  tab.click(each("Exactly", "At least"))
+  expect tab.has_text(css(".hint"), "The two stripes mark all that each rule can roll.")
+  for total in 1..=80 {
+    // A 40 always earns an extra roll, so it's never the result.
+    expect (tab.count(css("[data-total='{total}'] .stripe.old_rule")) == 1) == (total != 40)
+    expect (tab.count(css("[data-total='{total}'] .stripe.house_rule")) == 1) == (20 <= total <= 60)
+  }
+}
+
 fn heights(tab: BrowserTab, side: Str) -> List<Text> {
   [1, 2, 3, 4, 5].map(total => {
     style = tab.attribute(css("[data-total='{total}'] .{side}"), "style") else ""
