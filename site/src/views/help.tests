@@ -1,4 +1,4 @@
-import test_tabs { css, open_tab, role }
+import test_tabs { css, open_tab, role, wait }
 import ../rules/notation
 
 with test_tabs
@@ -12,6 +12,17 @@ test "an example replaces both rules and the target, and Undo brings back the ho
   expect tab.texts(css(".answer b")) == ["1/2", "3/4"]
   tab.click("Undo")
   expect tab.value("House rule notation") == "5d4" and tab.value(role(:field, "Target")) == "14"
+}
+
+test "once Undo has gone, Back still returns from an example to the host's own rule" {
+  tab = open_tab("/")
+  tab.type("House rule notation", "5d4")
+  tab.click("Examples")
+  tab.click("Sixes explode")
+  wait(1m)
+  expect not tab.is_visible("Undo")
+  tab.back()
+  expect tab.value("House rule notation") == "5d4"
 }
 
 test "an example clears notation that was left half typed" {
