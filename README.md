@@ -20,7 +20,7 @@ Set the two rules with their controls, type them as dice notation, or pick one o
 - **How it's built:** each step from one die to the whole rule.
 - **Every result:** all the exact fractions.
 
-The address holds the whole setup, so **Copy link** sends it to the group.
+The address holds the whole setup, so **Copy link** sends it to the group. After an example, **Copy the old rule** or **Undo**, the browser's Back returns to what was there before.
 
 | Notation | Meaning |
 |-|-|

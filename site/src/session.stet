@@ -33,6 +33,12 @@ task report_damaged_link {
   }
 }
 
+task follow_back_and_forward {
+  restart on router.url
+
+  if router.arrival is :back_forward { show(setup_in_address()) }
+}
+
 task follow_in_address {
   restart on @setup
 
@@ -78,10 +84,22 @@ pub fn copy_old_rule() {
 pub action load(chosen: Setup, notice: Text) {
   overlap if running
 
-  before = replace(edit @setup, chosen)
-  @loads += 1
-  if await toasts.show_with_button(notice, "Undo") {
-    @setup = before
-    @loads += 1
+  before = @setup
+  step_to(chosen)
+  if await toasts.show_with_button(notice, "Undo") { step_to(before) }
+}
+
+// The address is the only copy of the host's work, so it's left in the history for Back to find.
+fn step_to(chosen: Setup) {
+  if chosen != @setup {
+    update_address()
+    router.step(link.write(chosen))
   }
+
+  show(chosen)
+}
+
+fn show(chosen: Setup) {
+  @setup = chosen
+  @loads += 1
 }

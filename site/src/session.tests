@@ -3,7 +3,8 @@ import ./examples { Example }
 
 with test_tabs
 
-type Part = old_rule | house_rule | opponent | target | target_ties | wanted | opposed_ties
+// These are in the order that the address has them.
+type Part = old_rule | house_rule | target | target_ties | wanted | opponent | opposed_ties
 
 type Move = change(Part) | pick(Example) | copy_old_rule | undo | look_away | reload
 
@@ -20,17 +21,20 @@ table field_of(part: Part) -> (Str, Str) {
   :wanted       => ("Find a target", "Wanted chance")
 }
 
-fn field(tab: BrowserTab, part: Part) -> Text {
-  (question, label) = field_of(part)
-  tab.press_in(question, "enter")
-  role(:field, label)
-}
+fn open_page() -> BrowserTab { open_tab("/{link.write(Setup {})}") }
 
-fn shown(tab: BrowserTab) -> List<Text> { Part.all.map(part => tab.value(field(tab, part))) }
+// Each part as it is in the address, and then the two rules as they're shown.
+fn shown(tab: BrowserTab) -> List<Text> {
+  address = tab.address()
+  parts = address.split('&').list().map(part => Text(part))
+  parts + [tab.value("Old rule notation"), tab.value("House rule notation")]
+}
 
 // Gives a part a value that it doesn't have. `number` is different each time.
 fn change(tab: BrowserTab, part: Part, number: Int) {
-  target = field(tab, part)
+  (question, label) = field_of(part)
+  tab.press_in(question, "enter")
+  target = role(:field, label)
   was = tab.value(target)
   tab.type(target, match part {
     :old_rule | :house_rule | :opponent => "1d4 + {number}"
@@ -64,7 +68,7 @@ fn make(tab: BrowserTab, move: Move, number: Int) {
 
 test "Back returns to each setup that a button replaced, and Forward to the last" (moves: Moves) {
   set_time_limit(120s)
-  tab = open_tab("/")
+  tab = open_page()
   var replaced = List<List<Text>>(), now = shown(tab)
   for at, move in moves {
     make(tab, move, at + 1)
