@@ -18,6 +18,14 @@ test "the house rule can start again from the old one" {
   expect tab.value("House rule notation") == "4d6ro1kh3"
 }
 
+test "undoing the copy leaves the old rule as it's been changed since" {
+  tab = open_tab("/")
+  tab.click("Copy the old rule")
+  tab.type("Old rule notation", "5d8")
+  tab.click("Undo")
+  expect tab.value("House rule notation") == "4d6ro1kh3" and tab.value("Old rule notation") == "5d8"
+}
+
 const tab_labels: List<Text> = [
   "Against a roll", "Find a target", "How it's built", "Every result", "Against a target",
 ]
