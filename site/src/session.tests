@@ -84,3 +84,20 @@ test "Back returns to each setup that a button replaced, and Forward to the last
   for _ in replaced { tab.forward() }
   expect shown(tab) == now
 }
+
+test "Undo puts back what its button replaced, and leaves all else as she last set it" {
+  (button, parts): (Move, List<Part>) = each(
+    (:copy_old_rule, [:house_rule]),
+    (:pick(:flanking), [:old_rule, :house_rule, :target, :opponent]),
+  )
+  tab = open_page()
+  before = shown(tab)
+  make(tab, button, 1)
+  change(tab, Part.all[each(0..7)], 2)
+  edited = shown(tab)
+  make(tab, :undo, 3)
+  after = shown(tab)
+  for at, part in Part.all {
+    expect after[at] == if parts.has(part) { before[at] } else { edited[at] }
+  }
+}
