@@ -38,6 +38,7 @@ A rule can have 3 groups of up to 20 dice, with up to 100 sides and 5 extra roll
 - The closest target can be one that no roll makes. The page then says so, and shows its neighbors.
 - If ties are rolled again but the two rolls always tie, that's a draw.
 - The opponent's roll is the same under both rules.
+- An example replaces both rules, the target and the opponent. **Undo** puts back just what its button replaced.
 
 ## The rules that it keeps
 

@@ -14,16 +14,9 @@ pub table Example | title: Str                 | old_rule: Str | house_rule: Str
   extra_die       | "One more die in the pool" | "5d10!1kh3"   | "6d10!1kh3"      | 25
 }
 
-// The host's rules for ties, and the chance that she wants, stay as they were.
-pub fn Example.applied_to(self, setup: Setup) -> Setup {
+pub fn Example.to_setup(self) -> Setup {
   old_rule = rule_for(@old_rule)
-  Setup {
-    ..setup,
-    old_rule,
-    house_rule: rule_for(@house_rule),
-    target: @target,
-    opponent: old_rule,
-  }
+  Setup { old_rule, house_rule: rule_for(@house_rule), target: @target, opponent: old_rule }
 }
 
 fn rule_for(text: Str) -> Rule {

@@ -7,7 +7,7 @@ import ./odds/contest { Ties }
 import ./odds/distribution { Distribution }
 import ./rules/chances
 import ./rules/rule { Rule }
-import ./setup { Percent, Setup, Side, Target }
+import ./setup { Parts, Percent, Setup, Side, Target }
 
 pub const damaged_link = "That link is damaged, so this is the usual example."
 
@@ -77,16 +77,20 @@ pub fn set_opponent(chosen: Rule) { @setup.opponent = chosen }
 pub fn set_opposed_ties(ties: Ties) { @setup.opposed_ties = ties }
 
 pub fn copy_old_rule() {
-  load(Setup { ..@setup, house_rule: @old_rule }, "The house rule is now the same as the old one.")
+  load(
+    :house_rule,
+    Setup { house_rule: @old_rule },
+    "The house rule is now the same as the old one.",
+  )
 }
 
-// Replaces the whole setup, and offers to undo that.
-pub action load(chosen: Setup, notice: Text) {
+// Takes some parts from another setup, and offers to put those back.
+pub action load(parts: Parts, source: Setup, notice: Text) {
   overlap if running
 
   before = @setup
-  step_to(chosen)
-  if await toasts.show_with_button(notice, "Undo") { step_to(before) }
+  step_to(@setup.replacing(parts, source))
+  if await toasts.show_with_button(notice, "Undo") { step_to(@setup.replacing(parts, before)) }
 }
 
 // The address is the only copy of the host's work, so it's left in the history for Back to find.

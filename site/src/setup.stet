@@ -28,6 +28,22 @@ pub data Setup {
   opposed_ties: Ties = :draw,
 } where target_ties is :win | :lose
 
+// What one button replaces. The host's rules for ties, and the chance that she wants, always stay.
+pub type Parts = house_rule | rolls_and_target
+
+pub fn Setup.replacing(self, parts: Parts, source: Setup) -> Setup {
+  match parts {
+    :house_rule => Setup { ..self, house_rule: source.house_rule }
+    :rolls_and_target => Setup {
+      ..self,
+      old_rule: source.old_rule,
+      house_rule: source.house_rule,
+      opponent: source.opponent,
+      target: source.target,
+    }
+  }
+}
+
 pub fn Setup.wanted_chance(self) -> Chance {
   claim result.ways.value() == @wanted.units and result.out_of.value() == 100 * 100
 

@@ -8,7 +8,7 @@ pub view ExamplesMenu() {
     view label() { <Icon name={icons.book_open}/> "Examples" }
     for example in Example.all {
       <menus.MenuItem
-        on.click={session.load(example.applied_to(session.setup), "Loaded “{example.title}”.")}
+        on.click={session.load(:rolls_and_target, example.to_setup(), "Loaded “{example.title}”.")}
       >
         {example.title}
       </menus.MenuItem>
