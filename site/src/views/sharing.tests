@@ -48,6 +48,7 @@ test "a damaged link is reported, and none of it is used" {
     ("=12", "=1200"),
     ("=50", "=500"),
     ("&foe_tie=coin", ""),
+    ("old=1d20&", ""),
   )
   expect not open_tab(good_link).is_visible(session.damaged_link)
   tab = open_tab(good_link.replace(good, bad))
