@@ -54,3 +54,16 @@ test "a damaged link is reported, and none of it is used" {
   tab = open_tab(good_link.replace(good, bad))
   expect tab.is_visible(session.damaged_link) and tab.value("Old rule notation") == "3d6"
 }
+
+test "a link is reported if it has some of its parts, but not all" {
+  parts = good_link[2..].split('&').list()
+  choice = each(0..128)
+  var kept: List<Text> = ["utm_source=chat"]
+  for at, part in parts {
+    if (choice >> at) % 2 == 1 { kept.push(part) }
+  }
+
+  tab = open_tab("/?{kept.join("&")}")
+  expect parts.size == 7 and tab.is_visible(session.damaged_link) == (0 < choice < 127)
+  expect tab.value("House rule notation") == if choice == 127 { "2d10" } else { "4d6ro1kh3" }
+}
