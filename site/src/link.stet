@@ -26,6 +26,13 @@ pub fn read(query: fn(Str) -> Text?) -> Setup? {
   }
 }
 
+const part_names: List<Text> = ["old", "house", "target", "tie", "wanted", "foe", "foe_tie"]
+
+// An address that has none of a link's parts is a plain visit.
+pub fn is_damaged(query: fn(Str) -> Text?) -> Bool {
+  read(query) is none and part_names.any(name => query(name) is not none)
+}
+
 fn compact(rule: Rule) -> Text { notation.write(rule).replace(" ", "") }
 
 fn read_rule(text: Str) -> Rule? {
