@@ -64,3 +64,11 @@ test "the arrow keys move the target along the chart, and stop at its end" {
   tab.press("left")
   expect tab.texts(css(".readout span")) == ["Exactly 17", "Old rule 1.39%", "House rule 6.25%"]
 }
+
+test "a target that would keep the old difficulty says so if no roll can make it" {
+  tab = open_tab("/")
+  tab.click(css("[data-total='18']"))
+  expect tab.texts(css(".same-difficulty")) == [
+    "To stay closest to the old difficulty, give the house rule a target of 19, for 0%. But no roll can make it, and 18 gives 2.51%.",
+  ]
+}
