@@ -1,0 +1,24 @@
+import test_tabs { css, open_tab }
+
+with test_tabs
+
+// Each house rule's highest result is `top`, which it rolls with a chance of `top_chance`.
+test "wherever a target is suggested, one that can't be made says so, and shows the hardest that can" {
+  (house_rule, top, top_chance) = each(("1d6", 6, "16.67%"), ("2d10-3", 17, "1.00%"))
+  (ties, hardest) = each(("win", top), ("lose", top - 1))
+  (target, wanted) = each((3, "100"), (11, "50"), (15, "9"), (16, "5"), (18, "0.4"), (19, "0"))
+  tab = open_tab(
+    "/?old=3d6&house={house_rule}&target={target}&tie={ties}&wanted={wanted}&foe=d6&foe_tie=coin"
+  )
+  (question, answer, figure) = each(
+    ("Against a target", ".same-difficulty", "b"),
+    ("Find a target", ".answer.house_rule", "strong"),
+  )
+  tab.click(question)
+  label = tab.texts(css("{answer} {figure}"))[0]
+  suggested = label.cut_last(' ').1?.replace("−", "-").to_int() else panic("it ends in a number")
+  expect tab.has_text(css(answer), "no roll can make it") == (suggested > hardest)
+  if suggested > hardest {
+    expect tab.has_text(css(answer), "{hardest} ") and tab.has_text(css(answer), top_chance)
+  }
+}
