@@ -35,7 +35,7 @@ A rule can have 3 groups of up to 20 dice, with up to 100 sides and 5 extra roll
 
 - Low faces are rerolled first, then extra rolls are added to the die that earned them, and then dice are kept, within their own group. A rerolled top face earns an extra roll. An extra roll is never rerolled.
 - Of two targets that are equally close, the lower is suggested, though never one below the first that can't be missed. Of two bonuses, it's the one nearer to 0.
-- The closest target can be one that no roll makes. The page then says so, and shows its neighbors.
+- The closest target can be one that no roll makes. The page then says so, and shows the chance of the one below it.
 - If ties are rolled again but the two rolls always tie, that's a draw.
 - The opponent's roll is the same under both rules.
 - An example replaces both rules, the target and the opponent. **Undo** puts back just what its button replaced.

@@ -19,6 +19,6 @@ test "wherever a target is suggested, one that can't be made says so, and shows 
   suggested = label.cut_last(' ').1?.replace("−", "-").to_int() else panic("it ends in a number")
   expect tab.has_text(css(answer), "no roll can make it") == (suggested > hardest)
   if suggested > hardest {
-    expect tab.has_text(css(answer), "{hardest} ") and tab.has_text(css(answer), top_chance)
+    expect tab.texts(css(answer))[0].replace(" gives", "").contains(" {hardest} {top_chance}")
   }
 }

@@ -59,13 +59,18 @@ pub view TargetTies() {
 
 view SameDifficulty(old_chance: Chance) {
   live target = matching.target(session.house_odds, session.setup.target_ties, old_chance)
+  live chance = against(:house_rule, @target).win
 
   <p class="finding same-difficulty">
     <Icon name={icons.target}/>
     <span>
       "To stay closest to the old difficulty, give the house rule "
       <b>"a target of {words.number(@target)}"</b>
-      ", for {against(:house_rule, @target).win.percent()}."
+      ", for {@chance.percent()}."
+      if @chance.is_impossible() {
+        easier = against(:house_rule, @target - 1).win
+        " But no roll can make it, and {words.number(@target - 1)} gives {easier.percent()}."
+      }
     </span>
   </p>
 }
