@@ -10,6 +10,11 @@ It's a web page with no server, written in Stet. Stet's pages are experimental, 
     stet prove          # proves the claims
     stet release        # writes the site to site/dist
 
+## Questions for the owner
+
+- **Should a suggested target always be one that some roll makes?** The brief asks for the closest, so a wanted 1% on 4d6ro1kh3 gets 19, at 0%, and not 18, at 2.51%. The page warns of that. It could instead suggest the closest that can be made.
+- **Should draws count toward the flat bonus against a roll?** It matches only the chance to win, so two rules that win equally often are worth +0 even if one draws where the other loses. It could instead count a draw as half a win.
+
 ## Using it
 
 Set the two rules with their controls, type them as dice notation, or pick one of the **Examples**. The top of the page gives the flat bonus that's nearest on average, and the tabs answer the rest.
@@ -38,6 +43,7 @@ A rule can have 3 groups of up to 20 dice, with up to 100 sides and 5 extra roll
 - The closest target can be one that no roll makes. The page then says so, and shows the chance of the one below it.
 - If ties are rolled again but the two rolls always tie, that's a draw.
 - The opponent's roll is the same under both rules.
+- If the target is off the chart, either arrow key brings it to the nearer end.
 - An example replaces both rules, the target and the opponent. **Undo** puts back just what its button replaced.
 
 ## The rules that it keeps
@@ -49,7 +55,7 @@ That list is a definition, in rules/meaning.stet and odds/rolls.stet. It takes "
 **A possible result is never shown as impossible.** It's proved that a result which the dice can roll has a chance above zero, and that a chance is written as "0%" or "0" only if it's zero, and as "100%" or "1" only if it's one. Of the chart's layout, it's proved that:
 
 - Its full range takes in every possible result, and both its ends are possible.
-- A possible result's bar is at least a hundredth of the chart's height, and an impossible one has none. Above that sliver, a bar is to scale within a thousandth of that height, and a likelier result's is never shorter.
+- A possible result's bar is at least a hundredth of the chart's height, and a chance of zero has none. Above that sliver, a bar is to scale within a thousandth of that height, and a likelier result's is never shorter.
 - The top is high enough for every bar, to a thousandth of a percent. Unless it's 1%, the tallest bar is over half as high.
 - "Zoom in" leaves off a tail only if it comes up at most once in 2,000 rolls under each rule, and always if it's rarer than that.
 
@@ -59,7 +65,7 @@ That the page draws this layout is only tested, as is its saying that what "Zoom
 
 **The suggested target is the closest.** It's proved that no whole number's chance comes closer to the wanted one, and that of two equally close targets the lower is suggested, though never one below the first that can't be missed. The flat bonus against a target or a roll is proved to be the closest too, and of those the nearest to 0. For the headline, it's proved that each average is that of every way to roll, that the gain is the house rule's less the old rule's, and that it's rounded and written correctly. Reading the wanted chance from its field, and the sentences around these figures, are only tested.
 
-The proofs are about calls that return. That they do is only tested, on generated rules and on the largest. The limits on a rule are checked whenever one is made. The notation, the controls, links, explanations, sample throws and all that the page shows are only tested.
+The proofs are about calls that return. That they do is only tested, on generated rules and on the largest. The limits on a rule are checked whenever one is made. The notation, the controls, links, Back and Undo, explanations, sample throws and all that the page shows are only tested.
 
 ## The code
 
