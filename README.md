@@ -10,11 +10,6 @@ It's a web page with no server, written in Stet. Stet's pages are experimental, 
     stet prove          # proves the claims
     stet release        # writes the site to site/dist
 
-## Questions for the owner
-
-- **Should a suggested target always be one that some roll makes?** The brief asks for the closest, so a wanted 1% on 4d6ro1kh3 gets 19, at 0%, and not 18, at 2.51%. The page warns of that. It could instead suggest the closest that can be made.
-- **Should draws count toward the flat bonus against a roll?** It matches only the chance to win, so two rules that win equally often are worth +0 even if one draws where the other loses. It could instead count a draw as half a win.
-
 ## Using it
 
 Set the two rules with their controls, type them as dice notation, or pick one of the **Examples**. The top of the page gives the flat bonus that's nearest on average, and the tabs answer the rest.
@@ -33,20 +28,37 @@ The address holds the whole setup, so **Copy link** sends it to the group. After
 | `4d6kh3`, `2d20kl1` | Keep the highest 3, or the lowest 1 |
 | `2d6ro1`, `2d6rr<=2` | Reroll 1s once, or 1s and 2s every time |
 | `2d6!3` | A top face earns an extra roll, up to 3 times for each die |
+| `8d10>=7` | Count hits: each face of 7 or more is one |
+| `8d10>=7f1`, `8d10>=7f<=2` | Each 1, or each 1 and 2, cancels a hit |
+| `8d10>=7dbl` | The top face is two hits |
 
-A rule can have 3 groups of up to 20 dice, with up to 100 sides and 5 extra rolls, and a bonus from −99 to 99. All its dice together may show at most 600, which keeps the page quick.
+A group's options come in any order, each once, and are written back as in `8d10ro1!2kh5>=7f1dbl`. `>7`, `f2` and `ro2` are refused, since other tools read them in two ways.
 
-## Where the brief is silent
+A rule can have 3 groups of up to 20 dice, with up to 100 sides and 5 extra rolls, and a bonus from −99 to 99. All its dice together may show at most 600, which keeps the page quick. Toward that, a counted group's dice, kept or not, count the most hits that they could score.
+
+## The rules of the page
 
 - Low faces are rerolled first, then extra rolls are added to the die that earned them, and then dice are kept, within their own group. A rerolled top face earns an extra roll. An extra roll is never rerolled.
 - Of two targets that are equally close, the lower is suggested, though never one below the first that can't be missed. Of two bonuses, it's the one nearer to 0.
-- The closest target can be one that no roll makes. The page then says so, and shows the chance of the one below it.
+- The suggested target is the closest, even if no roll makes it. The page then says so, and shows the chance of the one below it.
+- The flat bonus against a roll matches the chance to win, and not the draws.
 - If ties are rolled again but the two rolls always tie, that's a draw.
 - The opponent's roll is the same under both rules.
 - If the target is off the chart, either arrow key brings it to the nearer end.
 - An example replaces both rules, the target and the opponent. **Undo** puts back just what its button replaced.
 
-## The rules that it keeps
+### Counting hits
+
+- Any group can count hits, in either rule or the opponent's roll. The least hit is from 2 to the top face. `f` and `dbl` need `>=` in their group, and the faces that cancel are below the least hit. A result can be below zero.
+- Rerolls come first, and only the face that stands counts. An extra roll is judged by itself: it can hit, count double and earn another, but never cancels.
+- A die scores the hits of its face and its extra rolls. Keeping goes by that score, and a die that isn't kept neither hits nor cancels.
+- A counted group is added or subtracted like any other, even beside a summed one, and so is the bonus.
+- Asking for a higher face never makes a group likelier to score at least any number of hits.
+- When a control makes the die smaller, the least hit comes down to the top face if it must. Cancelling faces come down to stay below the least hit.
+- A rule counts hits if all its groups do. When both rules do, the headline and the chart say that their numbers are hits.
+- When one rule counts hits and the other has no counted group, the page gives no flat bonus, and says why. It still gives both averages, and the target that keeps the old difficulty. A rule that mixes counted and summed groups always gets a flat bonus.
+
+## What's proved and what's tested
 
 **Chances are exact fractions that add up to one.** It's proved that each result gets exactly its share of a plain list of every way that the rule's dice could fall, through rerolls, extra rolls, keeping, adding, subtracting and the bonus. The shares add up to exactly one, and so do those of a win, a draw and a loss. A written fraction is proved to equal its chance and to be in lowest terms, and a percentage to be the nearest hundredth, or else "<0.01%" or ">99.99%". So percentages may not add up to 100.
 
