@@ -28,9 +28,7 @@ pub live opponent_odds = chances.of_rule(@opponent)
 pub live average_gain = average.gain(@old_odds, @house_odds)
 
 task report_damaged_link {
-  if link.is_damaged(router.query) {
-    toasts.show(damaged_link, kind: :warning, duration: 0s)
-  }
+  if link.is_damaged(router.query) { toasts.show(damaged_link, kind: :warning, duration: 0s) }
 }
 
 task follow_back_and_forward {
