@@ -28,6 +28,16 @@ pub fn Distribution.new(lowest: Int, take ways: Tally, take outcomes: Nat) -> Di
   Distribution { lowest, ways, outcomes, running_totals }
 }
 
+// Leaves off the results at either end that can't happen.
+pub fn Distribution.trimmed(lowest: Int, ways: [Nat], take outcomes: Nat) -> Distribution {
+  proved require tally.total(ways) == outcomes.value() and outcomes.value() > 0
+
+  var from = 0, to = ways.size
+  while ways[from].is_zero() { from += 1 }
+  while ways[to - 1].is_zero() { to -= 1 }
+  Distribution(lowest + from, ways[from..to], outcomes)
+}
+
 // Whether each result has as many ways as there are rolls that give it, and no roll is left over.
 pub spec fn Distribution.counts(self, all: Rolls) -> Bool {
   opaque

@@ -5,7 +5,7 @@ import ../odds/keeping
 import ../odds/rolls { Rolls }
 import ../odds/tally { Tally }
 import ./meaning
-import ./pool { Pool }
+import ./pool { ExtraRolls, Hits, Pool, Sides }
 import ./rule { Rule }
 
 part proofs/chances
@@ -95,4 +95,39 @@ fn adding_on_top_face(die: Distribution, extra: Distribution) -> Distribution {
   tally.add_into(edit ways, die.ways[..top], 0, extra.outcomes)
   tally.add_into(edit ways, extra.ways, top + extra.lowest, die.ways[top])
   Distribution(die.lowest, ways, die.outcomes.mul(extra.outcomes))
+}
+
+// What one counted die scores, if its first face is from `die` and it has `left` extra rolls to
+// earn.
+fn hits_of_die(die: Distribution, sides: Sides, hits: Hits, left: ExtraRolls) -> Distribution {
+  extra = if left == 0 {
+    Distribution.certain(0)
+  } else {
+    hits_of_die(Distribution.fair_die(sides), sides, hits.for_extra_rolls(), left - 1)
+  }
+
+  scoring_each_face(die, sides, hits, extra)
+}
+
+// Several faces can score what the top face does, so the extra rolls are added while it's still
+// known which face that is.
+fn scoring_each_face(
+  die: Distribution,
+  sides: Sides,
+  hits: Hits,
+  extra: Distribution,
+) -> Distribution {
+  ignored: Tally = [extra.outcomes]
+  var ways = Tally()  // This starts at −1, which is the least that a die can score.
+  for at, face_ways in die.ways {
+    face = die.lowest + at
+    place = hits.score(face, sides) + 1
+    if face == sides {
+      tally.add_into(edit ways, extra.ways, place + extra.lowest, face_ways)
+    } else {
+      tally.add_into(edit ways, ignored, place, face_ways)
+    }
+  }
+
+  Distribution.trimmed(-1, ways, die.outcomes.mul(extra.outcomes))
 }

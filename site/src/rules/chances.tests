@@ -24,6 +24,21 @@ test "a rule adds its pools and its bonus, and takes away a pool that's subtract
   expect listed(of_rule(rule)) == "9: 3/8, 10: 1/2, 11: 1/8"
 }
 
+test "a counted die's extra rolls can hit and count double, but never cancel" {
+  d6 = Distribution.fair_die(6)
+  expect listed(hits_of_die(d6, 6, Hits { least: 5, cancels_up_to: 1 }, 2))
+    == "-1: 1/6, 0: 1/2, 1: 5/18, 2: 5/108, 3: 1/108"
+  expect listed(hits_of_die(d6, 6, Hits { least: 5, is_top_doubled: true }, 1))
+    == "0: 2/3, 1: 1/6, 2: 1/9, 3: 1/36, 4: 1/36"
+}
+
+test "a counted die's scores run from the least that can happen to the most" {
+  high_faces = Distribution.fair_die(2).shifted(4)
+  expect listed(hits_of_die(high_faces, 6, Hits { least: 5, cancels_up_to: 1 }, 0)) == "1: 1"
+  expect listed(hits_of_die(Distribution.fair_die(2), 2, Hits { least: 2, cancels_up_to: 1 }, 0))
+    == "-1: 1/2, 0: 0, 1: 1/2"
+}
+
 // The slow model lists every way that the dice could be rolled at the table, one roll at a time.
 // Each of these stories has a chance of one in `one_in`.
 data Story { dice: List<Int>, one_in: Int }

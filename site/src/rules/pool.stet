@@ -7,10 +7,16 @@ pub const max_extra_rolls = 5
 pub type Count = u8 where 1 <= it <= max_dice
 pub type Sides = u8 where 2 <= it <= max_sides
 pub type Face = u8 where 1 <= it <= max_sides
+pub type LeastHit = u8 where 2 <= it <= max_sides
 pub type ExtraRolls = u8 where it <= max_extra_rolls
 
 pub type Reroll = no | once(up_to: Face) | repeatedly(up_to: Face)
 pub type Keep = all | highest(Count) | lowest(Count)
+
+// How a group counts hits. Each face of `least` or more is one, and each face up to `cancels_up_to`
+// takes one away.
+pub data Hits { least: LeastHit, cancels_up_to: u8 = 0, is_top_doubled: Bool = false }
+  where cancels_up_to < least
 
 pub data Pool {
   count: Count,
@@ -54,3 +60,12 @@ pub fn Keep.out_of(self, count: Count) -> Count {
 }
 
 pub fn Pool.kept(self) -> Count { @keep.out_of(@count) }
+
+pub fn Hits.score(self, face: Int, sides: Sides) -> Int {
+  if face <= @cancels_up_to { return -1 }
+  if face < @least { return 0 }
+  if face == sides and @is_top_doubled { 2 } else { 1 }
+}
+
+// An extra roll is judged as any other face is, except that it never cancels.
+pub fn Hits.for_extra_rolls(self) -> Hits { Hits { ..self, cancels_up_to: 0 } }
