@@ -57,7 +57,7 @@ fn extra_rolls(pool: Pool) -> Step {
   Step {
     title: "Add an extra roll on {pool.sides}s",
     reason: "The chance of earning one is {chance}. It isn't rerolled, and {limit}.",
-    odds: chances.die_after_extra_rolls(pool),
+    odds: chances.of_die(pool),
   }
 }
 

@@ -24,11 +24,19 @@ pub fn of_rule(rule: Rule) -> Distribution {
 pub fn of_pool(pool: Pool) -> Distribution {
   claim result.counts(meaning.of_pool(pool))
 
-  die = die_after_extra_rolls(pool)
+  die = of_die(pool)
   match pool.keep {
     :all | :highest(_) => keeping.highest(die, pool.count, pool.kept())
     :lowest(kept) => keeping.lowest(die, pool.count, kept)
   }
+}
+
+// What one die scores, with its extra rolls.
+pub fn of_die(pool: Pool) -> Distribution {
+  claim result.counts(meaning.of_die(pool))
+
+  hits = pool.hits else return die_after_extra_rolls(pool)
+  hits_of_die(die_after_reroll(pool), pool.sides, hits, pool.extra_rolls)
 }
 
 pub fn die_after_reroll(pool: Pool) -> Distribution {
@@ -54,7 +62,7 @@ pub fn die_after_reroll(pool: Pool) -> Distribution {
 }
 
 // An extra roll can earn another, up to the limit, but is never rerolled for being low.
-pub fn die_after_extra_rolls(pool: Pool) -> Distribution {
+fn die_after_extra_rolls(pool: Pool) -> Distribution {
   claim result.counts(
     meaning.with_extra_rolls(meaning.after_reroll(pool), pool.sides, pool.extra_rolls)
   )

@@ -1,5 +1,6 @@
 import ../odds/chance { Chance }
 import ../odds/helpers { listed }
+import ./notation
 import ./pool { Keep, Reroll }
 
 expect listed(of_pool(Pool { count: 1, sides: 4, reroll: :once(2) }))
@@ -37,6 +38,23 @@ test "a counted die's scores run from the least that can happen to the most" {
   expect listed(hits_of_die(high_faces, 6, Hits { least: 5, cancels_up_to: 1 }, 0)) == "1: 1"
   expect listed(hits_of_die(Distribution.fair_die(2), 2, Hits { least: 2, cancels_up_to: 1 }, 0))
     == "-1: 1/2, 0: 0, 1: 1/2"
+}
+
+test "hits are counted after rerolls, are kept by score, and add up like any other result" {
+  (text, expected) = each(
+    ("2d10>=6f1", "-2: 1/100, -1: 2/25, 0: 13/50, 1: 2/5, 2: 1/4"),
+    ("2d10ro1>=6f1", "-2: 1/10000, -1: 11/1250, 0: 1023/5000, 1: 121/250, 2: 121/400"),
+    ("3d6kh2>=5f1", "-2: 1/216, -1: 1/24, 0: 5/18, 1: 5/12, 2: 7/27"),
+    ("2d6>=5 - 1d6>=5 + 1", "0: 4/27, 1: 4/9, 2: 1/3, 3: 2/27"),
+    ("1d2 - 1d4>=4f1", "0: 1/8, 1: 3/8, 2: 3/8, 3: 1/8"),
+  )
+  expect listed(of_rule(notation.read(text))) == expected
+}
+
+test "twenty counted dice keep the exact chances of no hits and of every extra roll" {
+  odds = of_rule(notation.read("20d10!5>=8"))
+  expect odds.lowest == 0 and odds.exactly(0).percent() == "0.08%"
+  expect odds.highest() == 120 and odds.exactly(120).percent() == "<0.01%"
 }
 
 // The slow model lists every way that the dice could be rolled at the table, one roll at a time.

@@ -25,13 +25,19 @@ pub fn changed(rule: Rule, change: Change) -> Rule {
   Rule(pools, bonus)
 }
 
-// With fewer dice no more than those are kept, and a smaller die still keeps its top face.
+// With fewer dice no more than those are kept, and a smaller die still keeps its top face,
+// which still hits.
 fn changed_pool(pool: Pool, change: PoolChange) -> Pool {
   claim never panics
 
   match change {
     :count(count) => Pool { ..pool, count, keep: pool.keep.at_most(count) }
-    :sides(sides) => Pool { ..pool, sides, reroll: pool.reroll.at_most(sides - 1) }
+    :sides(sides) => Pool {
+      ..pool,
+      sides,
+      reroll: pool.reroll.at_most(sides - 1),
+      hits: pool.hits.map(hits => hits.at_most(sides)),
+    }
     :reroll(reroll) => Pool { ..pool, reroll: reroll.at_most(pool.sides - 1) }
     :extra_rolls(extra_rolls) => Pool { ..pool, extra_rolls }
     :keep(keep) => Pool { ..pool, keep: keep.at_most(pool.count) }

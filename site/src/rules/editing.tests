@@ -8,3 +8,6 @@ expect after("4d6kl3", :pool(0, :count(5))) == "5d6kl3"
 expect after("1d20rr<=9", :pool(0, :sides(4))) == "1d4rr<=3"
 expect after("1d20 + 1d8 + 1d6", :remove_pool(1)) == "1d20 + 1d6"
 expect after("6d100", :add_pool) fails Refusal { .. }
+expect after("8d10>=8f<=6", :pool(0, :sides(6))) == "8d6>=6f<=5"
+expect after("8d10>=5f<=2dbl", :pool(0, :sides(6))) == "8d6>=5f<=2dbl"
+expect after("8d10ro<=3>=8f<=6", :pool(0, :sides(2))) == "8d2ro1>=2f1"

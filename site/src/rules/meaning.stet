@@ -1,7 +1,7 @@
 // What a rule means, for the claims: every way that its dice could fall at the table. So that those
 // are equally likely, each roll that might be needed is made, even if it's then ignored.
 import ../odds/rolls { Rolls, faces }
-import ./pool { Pool }
+import ./pool { Hits, Pool }
 
 pub spec fn of_pools(pools: [Pool], bonus: Int) -> Rolls {
   pool = pools.last() else return rolls.only(bonus)
@@ -10,11 +10,18 @@ pub spec fn of_pools(pools: [Pool], bonus: Int) -> Rolls {
 }
 
 pub spec fn of_pool(pool: Pool) -> Rolls {
-  die = with_extra_rolls(after_reroll(pool), pool.sides, pool.extra_rolls)
+  die = of_die(pool)
   match pool.keep {
     :all => die.highest(pool.count, pool.count)
     :highest(kept) => die.highest(pool.count, kept)
     :lowest(kept) => die.lowest(pool.count, kept)
+  }
+}
+
+pub spec fn of_die(pool: Pool) -> Rolls {
+  match pool.hits {
+    none => with_extra_rolls(after_reroll(pool), pool.sides, pool.extra_rolls)
+    some(hits) => judged(after_reroll(pool), pool.sides, hits, true, pool.extra_rolls)
   }
 }
 
@@ -53,4 +60,34 @@ pub spec fn adding_on(die: Rolls, top: Int, extra: Rolls) -> Rolls {
       face
     })),
   }
+}
+
+// A counted die scores the hits of its face, and on a top face those of an extra roll too, while
+// any are left. That roll is judged by itself, and can't cancel.
+pub spec fn judged(die: Rolls, sides: Int, hits: Hits, can_cancel: Bool, left: Int) -> Rolls {
+  decreases left
+
+  extra = if left <= 0 {
+    rolls.only(0)
+  } else {
+    judged(faces(1, sides), sides, hits, false, left - 1)
+  }
+
+  scoring(die, sides, face => hits_on(face, sides, hits, can_cancel), extra)
+}
+
+pub spec fn scoring(die: Rolls, top: Int, score: fn(Int) -> Int, extra: Rolls) -> Rolls {
+  Rolls {
+    results: die.results.flat_map(face => extra.results.map(more => if face == top {
+      score(face) + more
+    } else {
+      score(face)
+    })),
+  }
+}
+
+pub spec fn hits_on(face: Int, top: Int, hits: Hits, can_cancel: Bool) -> Int {
+  (if face >= hits.least { 1 } else { 0 })
+    + (if hits.is_top_doubled and face == top { 1 } else { 0 })
+    - (if can_cancel and face <= hits.cancels_up_to { 1 } else { 0 })
 }

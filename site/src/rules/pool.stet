@@ -1,5 +1,6 @@
 // A pool is a handful of dice of one kind. Each die is rerolled if it's low, then gets any extra
-// rolls that it earns, and only then are the highest or lowest dice kept.
+// rolls that it earns, and only then are the highest or lowest dice kept. A die scores the sum of
+// its faces, or else their hits if the pool counts those.
 pub const max_dice = 20
 pub const max_sides = 100
 pub const max_extra_rolls = 5
@@ -24,8 +25,12 @@ pub data Pool {
   reroll: Reroll = :no,
   extra_rolls: ExtraRolls = 0,
   keep: Keep = :all,
+  hits: Hits? = none,
   is_subtracted: Bool = false,
-} where reroll.highest_face() < sides and keep.out_of(count) <= count
+}
+  where reroll.highest_face() < sides
+    and keep.out_of(count) <= count
+    and (hits?.least else 0) <= sides
 
 // Returns the highest face that's rerolled, or 0 if none is.
 pub fn Reroll.highest_face(self) -> u8 {
@@ -60,6 +65,17 @@ pub fn Keep.out_of(self, count: Count) -> Count {
 }
 
 pub fn Pool.kept(self) -> Count { @keep.out_of(@count) }
+
+// Returns the most that one face can score.
+pub fn Pool.top_score(self) -> Int {
+  if @hits is some(hits) { hits.score(@sides, @sides) } else { @sides }
+}
+
+// Brings the least hit down to `limit` if it's higher, and the cancelling faces down below that.
+pub fn Hits.at_most(self, limit: LeastHit) -> Hits {
+  least = min(@least, limit)
+  Hits { ..self, least, cancels_up_to: min(@cancels_up_to, least - 1) }
+}
 
 pub fn Hits.score(self, face: Int, sides: Sides) -> Int {
   if face <= @cancels_up_to { return -1 }

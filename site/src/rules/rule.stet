@@ -15,9 +15,9 @@ pub data Rule { pools: List<Pool>, bonus: Bonus = 0 }
 // Why a rule can't be used, in words for the person who asked for it.
 pub data Refusal { reason: Text }
 
-// Returns the most that all the dice could show together, whether or not they're kept.
+// Returns the most that all the dice could score together, whether or not they're kept.
 pub fn reach(pools: [Pool]) -> Int {
-  pools.sum(pool => Int(pool.count) * Int(pool.sides) * (Int(pool.extra_rolls) + 1))
+  pools.sum(pool => Int(pool.count) * pool.top_score() * (Int(pool.extra_rolls) + 1))
 }
 
 pub fn Rule.new(take pools: List<Pool>, bonus: Int) -> Rule {
@@ -27,6 +27,12 @@ pub fn Rule.new(take pools: List<Pool>, bonus: Int) -> Rule {
 
   if pools.size > max_pools {
     fail Refusal { reason: "A rule can have up to {max_pools} groups of dice." }
+  }
+
+  if reach(pools) > max_reach and pools.any(pool => pool.hits is not none) {
+    fail Refusal {
+      reason: "Together those dice could score {reach(pools)}, and this page stops at {max_reach}. Use fewer dice or extra rolls.",
+    }
   }
 
   if reach(pools) > max_reach {
