@@ -75,15 +75,24 @@ fn settled(pool: Pool) -> List<(Int, Int)> {
   }
 }
 
-fn with_extras(face: Int, one_in: Int, sides: Int, left: Int) -> List<(Int, Int)> {
-  if face < sides or left == 0 { return [(face, one_in)] }
+fn with_extras(face: Int, one_in: Int, sides: Int, left: Int) -> List<(List<Int>, Int)> {
+  if face < sides or left == 0 { return [([face], one_in)] }
   later = faces(1, sides).flat_map(next => with_extras(next, one_in * sides, sides, left - 1))
-  later.map(((sum, rarity)) => (face + sum, rarity))
+  later.map(((extras, rarity)) => ([face] + extras, rarity))
+}
+
+// `shown` has the face that stood, and then the die's extra rolls.
+fn die_score(shown: [Int], pool: Pool) -> Int {
+  hits = pool.hits else return shown.sum()
+  doubles = if hits.is_top_doubled { shown.count(face => face == pool.sides) } else { 0 }
+  cancels = if shown[0] <= hits.cancels_up_to { 1 } else { 0 }
+  shown.count(face => face >= hits.least) + doubles - cancels
 }
 
 fn stories(pool: Pool) -> List<Story> {
   die = settled(pool)
     .flat_map(((face, one_in)) => with_extras(face, one_in, pool.sides, pool.extra_rolls))
+    .map(((shown, one_in)) => (die_score(shown, pool), one_in))
   var told: List<Story> = [Story { dice: [], one_in: 1 }]
   for _ in 0..pool.count {
     told = told.flat_map(story => die.map(((sum, one_in)) => Story {
@@ -120,6 +129,25 @@ test "every small pool matches a list of all the ways to roll it" {
     keep: each(Keep.all, Keep.highest(kept), Keep.lowest(kept)),
   }
 
+  expect_the_listed_chances(pool)
+}
+
+test "every small pool that counts hits matches a list of all the ways to roll it" {
+  set_time_limit(120s)
+  (count, sides) = each((u8(1), u8(6)), (u8(2), u8(4)), (u8(3), u8(3)))
+  least = u8(each(2..=sides))
+  expect_the_listed_chances(Pool {
+    count,
+    sides,
+    reroll: each(Reroll.no, Reroll.once(2), Reroll.repeatedly(1), Reroll.repeatedly(sides - 1)),
+    extra_rolls: u8(each(0..=2)),
+    keep: each(Keep.all, Keep.highest(max(count - 1, 1)), Keep.lowest(max(count - 1, 1))),
+    hits: Hits { least, cancels_up_to: u8(each(0..least)), is_top_doubled: each(false, true) },
+  })
+}
+
+fn expect_the_listed_chances(pool: Pool) {
+  (count, sides) = (pool.count, pool.sides)
   whole = Int(sides).pow(4 * count) * (sides - pool.reroll.highest_face()).pow(count)
   var expected = Map<Int, Int>()
   for story in stories(pool) {
@@ -131,5 +159,17 @@ test "every small pool matches a list of all the ways to roll it" {
   for total in odds.lowest..=odds.highest() {
     expect odds.exactly(total).fraction()
       == Chance.ratio(u32(expected.get(total) else 0), u32(whole)).fraction()
+  }
+}
+
+test "asking for a higher face never makes any number of hits likelier" {
+  options = each("5d6", "4d6ro<=3!2kh2", "4d6rr<=2!1kl3")
+  (cancels, lowest_hit) = each(("", 2), ("dbl", 2), ("f<=2dbl", 3))
+  least = each(lowest_hit..6)
+  easier = of_rule(notation.read("{options}>={least}{cancels}"))
+  harder = of_rule(notation.read("{options}>={least + 1}{cancels}"))
+  expect harder.outcomes == easier.outcomes
+  for hits in -6..=13 {
+    expect harder.at_least(hits).ways.compare(easier.at_least(hits).ways) <= 0
   }
 }
