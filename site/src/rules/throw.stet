@@ -1,17 +1,28 @@
 // Rolls a rule's dice once, as a player would. None of the page's chances come from this.
 import random { Rng }
-import ./pool { Pool }
+import ./pool { Hits, Pool, Sides }
 import ./rule { Rule }
 
 // `faces` has the face that stood, and then any extra rolls. `rerolled` is the face that came up
 // first, if that was thrown away.
 pub data Die {
-  sides: Int,
+  sides: Sides,
   rerolled: Int?,
   faces: List<Int>,
+  hits: Hits?,
   is_subtracted: Bool,
   is_kept: Bool = true,
 }
+
+// What each of the die's faces is worth, if the die is kept.
+pub fn Die.scores(self) -> List<Int> {
+  hits = @hits else return @faces
+  List.filled_by(@faces.size, at => {
+    (if at == 0 { hits } else { hits.for_extra_rolls() }).score(@faces[at], @sides)
+  })
+}
+
+fn Die.score(self) -> Int { @scores().sum() }
 
 pub fn dice(rule: Rule, seed: u64) -> List<Die> {
   var generator = random.new(seed), thrown = List<Die>()
@@ -21,13 +32,13 @@ pub fn dice(rule: Rule, seed: u64) -> List<Die> {
 
 pub fn total(rule: Rule, thrown: [Die]) -> Int {
   kept = thrown.filter(die => die.is_kept)
-  rule.bonus + kept.sum(die => if die.is_subtracted { -die.faces.sum() } else { die.faces.sum() })
+  rule.bonus + kept.sum(die => if die.is_subtracted { -die.score() } else { die.score() })
 }
 
 fn roll_pool(pool: Pool, edit generator: Rng) -> List<Die> {
   var thrown = List<Die>()
   for _ in 0..pool.count { thrown.push(roll_die(pool, edit generator)) }
-  thrown.sort_by(die => if pool.keep is :lowest(_) { die.faces.sum() } else { -die.faces.sum() })
+  thrown.sort_by(die => if pool.keep is :lowest(_) { die.score() } else { -die.score() })
   for at in Int(pool.kept())..thrown.size { thrown[at].is_kept = false }
   thrown
 }
@@ -46,5 +57,5 @@ fn roll_die(pool: Pool, edit generator: Rng) -> Die {
     faces.push(generator.below(sides) + 1)
   }
 
-  Die { sides, rerolled, faces, is_subtracted: pool.is_subtracted }
+  Die { sides: pool.sides, rerolled, faces, hits: pool.hits, is_subtracted: pool.is_subtracted }
 }

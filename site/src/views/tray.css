@@ -28,6 +28,15 @@ output { font-size: 1.6rem; }
 b { display: grid; place-items: center; width: 2.3rem; height: 2.3rem; border-radius: 50%; background: var(--side); color: #14201c; }
 .dropped b { background: #ffffff24; color: #c3d6cc; text-decoration: line-through; }
 
+/* A counted die's faces share a plate if it has several. */
+.counted div { display: flex; flex-wrap: wrap; justify-content: center; gap: 0.15rem; border-radius: 0.45rem; }
+.counted div:has(span + span) { background: #ffffff14; outline: 1px solid #ffffff47; }
+.counted span { display: grid; justify-items: center; }
+.miss b { background: #ffffff24; color: #c3d6cc; }
+.cancel b { background: #06110e; color: #f7f1e3; }
+.double b { background: #edc477; }
+:is(.hit, .double, .cancel) small { color: inherit; font-weight: 700; }
+
 b[data-sides="6"] { border-radius: 0.45rem; }
 b:is([data-sides="4"], [data-sides="8"], [data-sides="10"], [data-sides="12"], [data-sides="20"]) { border-radius: 0; }
 b[data-sides="4"] { padding-top: 0.8rem; clip-path: polygon(50% 0, 100% 100%, 0 100%); }

@@ -29,7 +29,9 @@ view Throw(side: Side, rule: Rule, seed: u64) {
 
   <div class="throw {side.name}" role="group" aria-label="{side.title}'s throw">
     <ul>
-      for at, die in @dice key at { <DieFace die={die}/> }
+      for at, die in @dice key at {
+        if die.hits is none { <DieFace die={die}/> } else { <CountedDie die={die}/> }
+      }
       if rule.bonus != 0 { <li class="bonus">{words.signed(rule.bonus)}</li> }
     </ul>
     <output>{words.number(throw.total(rule, @dice))}</output>
@@ -46,5 +48,40 @@ view DieFace(die: Die) {
     if die.rerolled is some(face) { <small>"was {face}"</small> }
     if die.faces.size > 1 { <small>{die.faces.map(face => "{face}").join("+")}</small> }
     if not die.is_kept { <span class="sr-only">"not kept"</span> }
+  </li>
+}
+
+table Mark | label: Str {
+  cancel   | "cancels"
+  miss     | "miss"
+  hit      | "hit"
+  double   | "2 hits"
+}
+
+table mark_for(score: Int) -> Mark {
+  -1   => :cancel
+  0    => :miss
+  1    => :hit
+  else => :double
+}
+
+// Its faces aren't added together, so each is shown by itself, with what it counts for.
+view CountedDie(die: Die) {
+  <li class="counted" class.dropped={not die.is_kept}>
+    <div>
+      for at, score in die.scores() key at {
+        mark = mark_for(score)
+        <span class={if die.is_kept { mark.name } else { "" }}>
+          <b data-sides={die.sides}>{die.faces[at]}</b>
+          if die.is_kept { <small>{mark.label}</small> }
+        </span>
+      }
+    </div>
+    if not die.is_kept {
+      <small>"not kept"</small>
+    } else if die.is_subtracted {
+      <small>"subtracted"</small>
+    }
+    if die.rerolled is some(face) { <small>"was {face}"</small> }
   </li>
 }
