@@ -13,6 +13,16 @@ pub fn signed(value: Int) -> Text {
   if value < 0 { number(value) } else { "+{value}" }
 }
 
+pub fn hits(count: Int) -> Text { "{number(count)} {hit_or_hits(count)}" }
+
+pub fn hit_or_hits(count: Int) -> Str {
+  if count is 1 | -1 { "hit" } else { "hits" }
+}
+
+pub fn face_or_more(face: Int, sides: Int) -> Text {
+  if face == sides { "{face}" } else { "{face} or more" }
+}
+
 pub fn faces_up_to(face: Int) -> Text {
   match face {
     1 => "1s"
