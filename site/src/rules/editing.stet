@@ -1,6 +1,6 @@
 // The changes that a rule's controls can make. Each one gives a rule that's still sound, or is
 // refused.
-import ./pool { Count, ExtraRolls, Keep, Pool, Reroll, Sides }
+import ./pool { Count, ExtraRolls, Hits, Keep, LeastHit, Pool, Reroll, Sides }
 import ./rule { Rule }
 
 pub type Change = bonus(Int) | add_pool | remove_pool(at: Size) | pool(at: Size, change: PoolChange)
@@ -11,6 +11,9 @@ pub type PoolChange =
   | reroll(Reroll)
   | extra_rolls(ExtraRolls)
   | keep(Keep)
+  | least_hit(LeastHit?)
+  | cancels_up_to(u8)
+  | top_doubled(Bool)
   | subtracted(Bool)
 
 pub fn changed(rule: Rule, change: Change) -> Rule {
@@ -36,11 +39,22 @@ fn changed_pool(pool: Pool, change: PoolChange) -> Pool {
       ..pool,
       sides,
       reroll: pool.reroll.at_most(sides - 1),
-      hits: pool.hits.map(hits => hits.at_most(sides)),
+      hits: pool.hits.map(hits => hits.with_least(min(hits.least, sides))),
     }
     :reroll(reroll) => Pool { ..pool, reroll: reroll.at_most(pool.sides - 1) }
     :extra_rolls(extra_rolls) => Pool { ..pool, extra_rolls }
     :keep(keep) => Pool { ..pool, keep: keep.at_most(pool.count) }
+    :least_hit(none) => Pool { ..pool, hits: none }
+    :least_hit(some(face)) => {
+      least = min(face, pool.sides)
+      before = pool.hits else Hits { least }
+      Pool { ..pool, hits: before.with_least(least) }
+    }
+    :cancels_up_to(face) => Pool { ..pool, hits: pool.hits.map(hits => hits.cancelling(face)) }
+    :top_doubled(is_top_doubled) => Pool {
+      ..pool,
+      hits: pool.hits.map(hits => Hits { ..hits, is_top_doubled }),
+    }
     :subtracted(is_subtracted) => Pool { ..pool, is_subtracted }
   }
 }

@@ -11,3 +11,6 @@ expect after("6d100", :add_pool) fails Refusal { .. }
 expect after("8d10>=8f<=6", :pool(0, :sides(6))) == "8d6>=6f<=5"
 expect after("8d10>=5f<=2dbl", :pool(0, :sides(6))) == "8d6>=5f<=2dbl"
 expect after("8d10ro<=3>=8f<=6", :pool(0, :sides(2))) == "8d2ro1>=2f1"
+expect after("8d10>=8f<=6dbl", :pool(0, :least_hit(4))) == "8d10>=4f<=3dbl"
+expect after("8d10>=4f<=3", :pool(0, :least_hit(9))) == "8d10>=9f<=3"
+expect after("8d10!1>=8f1dbl", :pool(0, :least_hit(none))) == "8d10!1"

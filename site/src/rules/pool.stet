@@ -71,10 +71,13 @@ pub fn Pool.top_score(self) -> Int {
   if @hits is some(hits) { hits.score(@sides, @sides) } else { @sides }
 }
 
-// Brings the least hit down to `limit` if it's higher, and the cancelling faces down below that.
-pub fn Hits.at_most(self, limit: LeastHit) -> Hits {
-  least = min(@least, limit)
+// In both of these, the faces that cancel come down if they must, to stay below the least hit.
+pub fn Hits.with_least(self, least: LeastHit) -> Hits {
   Hits { ..self, least, cancels_up_to: min(@cancels_up_to, least - 1) }
+}
+
+pub fn Hits.cancelling(self, up_to: u8) -> Hits {
+  Hits { ..self, cancels_up_to: min(up_to, @least - 1) }
 }
 
 pub fn Hits.score(self, face: Int, sides: Sides) -> Int {

@@ -1,7 +1,7 @@
 import icons { Icon }
 import ../rules/editing { PoolChange }
 import ../rules/pool {
-  Count, ExtraRolls, Face, Keep, Pool, Reroll, Sides, max_dice, max_extra_rolls,
+  Count, ExtraRolls, Face, Hits, Keep, LeastHit, Pool, Reroll, Sides, max_dice, max_extra_rolls,
 }
 import ../words
 import ./controls { Choice }
@@ -70,6 +70,29 @@ pub view PoolFields(name: Str, pool: Pool, is_alone: Bool, on.change: PoolChange
       selected={pool.keep}
       on.pick={on.change(:keep(value))}
     />
+    <span>"Count"</span>
+    <Choice
+      label="{name} counts"
+      options={least_hits(pool)}
+      selected={pool.hits?.least}
+      on.pick={on.change(:least_hit(value))}
+    />
+    if pool.hits is some(hits) {
+      <span>"Cancel"</span>
+      <Choice
+        label="{name} cancels"
+        options={cancelling_faces(hits)}
+        selected={hits.cancels_up_to}
+        on.pick={on.change(:cancels_up_to(value))}
+      />
+      <span>"Double"</span>
+      <Choice
+        label="{name} doubles"
+        options={doubled_faces(pool)}
+        selected={hits.is_top_doubled}
+        on.pick={on.change(:top_doubled(value))}
+      />
+    }
   </div>
 }
 
@@ -111,4 +134,23 @@ fn keeps(pool: Pool) -> List<(Keep, Text)> {
   for kept in 1..=pool.count { options.push((:highest(kept), "the highest {kept}")) }
   for kept in 1..=pool.count { options.push((:lowest(kept), "the lowest {kept}")) }
   options
+}
+
+fn least_hits(pool: Pool) -> List<(LeastHit?, Text)> {
+  var options: List<(LeastHit?, Text)> = [(none, "the sum of the faces")]
+  for face in 2..=pool.sides {
+    options.push((LeastHit(face), "hits on {words.face_or_more(face, pool.sides)}"))
+  }
+
+  options
+}
+
+fn cancelling_faces(hits: Hits) -> List<(u8, Text)> {
+  var options: List<(u8, Text)> = [(0, "nothing")]
+  for face in 1..hits.least { options.push((face, "a hit on {words.faces_up_to(face)}")) }
+  options
+}
+
+fn doubled_faces(pool: Pool) -> List<(Bool, Text)> {
+  [(false, "nothing"), (true, "the hit on {pool.sides}s")]
 }

@@ -79,3 +79,38 @@ test "a problem moves no control, so a click that follows it can't miss" {
   tab.type("Old rule notation", "9000000000000000")
   expect tab.is_visible(css(".problem")) and tab.bounding_box("More dice for House rule") == before
 }
+
+test "the controls make a group count hits, and add it up again" {
+  tab = open_tab("/")
+  tab.click("Against a roll")
+  name = each("Old rule", "Opponent")
+  expect not tab.is_visible("{name} cancels") and not tab.is_visible("{name} doubles")
+  tab.type("{name} counts", "hits on 5 or more")
+  tab.type("{name} cancels", "a hit on 1s and 2s")
+  tab.type("{name} doubles", "the hit on 6s")
+  expect tab.value("{name} notation") == "3d6>=5f<=2dbl"
+  tab.type("{name} counts", "hits on 2 or more")
+  expect tab.value("{name} notation") == "3d6>=2f1dbl"
+  tab.type("{name} counts", "the sum of the faces")
+  expect tab.value("{name} notation") == "3d6"
+}
+
+test "a smaller die brings down the least hit and the faces that cancel, in the link too" {
+  tab = open_tab("/")
+  tab.type("House rule notation", "8d10>=8f<=6")
+  tab.type("House rule sides", "d6")
+  expect tab.value("House rule notation") == "8d6>=6f<=5"
+  tab.click("Copy link")
+  friend = open_tab("/?{(tab.copied() else "").cut('?').1 else ""}", browser: "friend")
+  expect friend.value("House rule notation") == "8d6>=6f<=5"
+  expect friend.value("House rule counts") == "hits on 6"
+  expect friend.value("House rule cancels") == "a hit on 1s to 5s"
+}
+
+test "a group that would be too large if it were added up goes on counting hits" {
+  tab = open_tab("/")
+  tab.type("Old rule notation", "20d10!5>=8")
+  tab.type("Old rule counts", "the sum of the faces")
+  expect tab.value("Old rule counts") == "hits on 8 or more"
+  expect tab.has_text(css(".problem"), "could show 1200, and this page stops at 600")
+}
