@@ -6,7 +6,7 @@ import ./odds/average
 import ./odds/contest { Ties }
 import ./odds/distribution { Distribution }
 import ./rules/chances
-import ./rules/rule { Rule }
+import ./rules/rule { Rule, Scale }
 import ./setup { Parts, Percent, Setup, Side, Target }
 
 pub const damaged_link = "That link is damaged, so this is the usual example."
@@ -26,6 +26,7 @@ pub live old_odds = chances.of_rule(@old_rule)
 pub live house_odds = chances.of_rule(@house_rule)
 pub live opponent_odds = chances.of_rule(@opponent)
 pub live average_gain = average.gain(@old_odds, @house_odds)
+pub live scale = Scale.between(@old_rule, @house_rule)
 
 task report_damaged_link {
   if link.is_damaged(router.query) { toasts.show(damaged_link, kind: :warning, duration: 0s) }

@@ -48,3 +48,18 @@ pub fn checked_bonus(number: Int) -> Bonus {
   Bonus.of(number)
     else fail Refusal { reason: "The bonus can be from −{max_bonus} to {max_bonus}." }
 }
+
+pub fn Rule.counts_hits(self) -> Bool { @pools.all(pool => pool.hits is not none) }
+
+fn Rule.is_all_summed(self) -> Bool { @pools.all(pool => pool.hits is none) }
+
+// What two rules' results are, side by side. They're `unlike` if one rule's are hits and the other's
+// have none in them, and then no flat bonus could turn one into the other.
+pub type Scale = totals | hits | unlike
+
+pub fn Scale.between(one: Rule, other: Rule) -> Scale {
+  if one.counts_hits() and other.counts_hits() { return :hits }
+  if one.counts_hits() and other.is_all_summed() { return :unlike }
+  if other.counts_hits() and one.is_all_summed() { return :unlike }
+  :totals
+}

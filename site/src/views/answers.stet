@@ -4,6 +4,7 @@ import ../odds/chance { Chance }
 import ../odds/contest { Outcome, Ties }
 import ../odds/distribution { Distribution }
 import ../odds/matching
+import ../session
 import ../setup { Side }
 import ../words
 
@@ -33,14 +34,17 @@ view Segment(chance: Chance, ...i) {
 
 // Says which flat bonus would bring the old rule closest to the house rule's chance in a contest.
 pub view EquivalentBonus(old_odds: Distribution, mark: Int, ties: Ties, house_chance: Chance) {
-  live bonus = matching.bonus(old_odds, mark, ties, house_chance)
-  live chance = contest.outcome(old_odds, mark - @bonus, ties).win
-
   <p class="finding equivalent">
     <Icon name={icons.scale}/>
-    <span>
-      "Here the house rule is nearest to " <b>"a flat {words.signed(@bonus)}"</b>
-      ", which would give the old rule {@chance.percent()}."
-    </span>
+    if session.scale is :unlike {
+      <span>"One rule counts hits and the other adds up its dice, so no flat bonus compares them."</span>
+    } else {
+      bonus = matching.bonus(old_odds, mark, ties, house_chance)
+      chance = contest.outcome(old_odds, mark - bonus, ties).win
+      <span>
+        "Here the house rule is nearest to " <b>"a flat {words.signed(bonus)}"</b>
+        ", which would give the old rule {chance.percent()}."
+      </span>
+    }
   </p>
 }

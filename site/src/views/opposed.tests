@@ -60,3 +60,10 @@ test "an opponent whose roll is lopsided is compared the right way round" {
   tab = duel("d4", "d2 + 2", "2d4kh1", "stands as a draw")
   expect tab.texts(css(".answer b")) == ["7/32", "1/4", "17/32", "13/32", "3/8", "7/32"]
 }
+
+test "hits are compared with an opponent's hits" {
+  tab = duel("d6>=5", "4d6>=5", "3d6>=5", "stands as a draw")
+  expect tab.texts(css(".answer.house_rule b")) == ["971/2187", "664/2187", "184/729"]
+  tab.type("A tie", "is rolled again")
+  expect tab.texts(css(".answer.house_rule p")).first() == "Wins 63.76%, exactly 971/1523"
+}

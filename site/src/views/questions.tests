@@ -22,3 +22,27 @@ test "wherever a target is suggested, one that can't be made says so, and shows 
     expect tab.texts(css(answer))[0].replace(" gives", "").contains(" {hardest} {top_chance}")
   }
 }
+
+test "a flat bonus is given everywhere, unless one rule counts hits and the other has none" {
+  rules: List<(Text, Text)> = [
+    ("d6%2Bd4", "summed"), ("d6>=5-d4>=2", "counted"), ("d6>=5%2Bd4", "mixed"),
+  ]
+  (old_rule, old_kind) = rules[each(0..3)]
+  (house_rule, house_kind) = rules[each(0..3)]
+  opponent = each("d6", "d6>=5")
+  tab = open_tab(
+    "/?old={old_rule}&house={house_rule}%2B1&target=2&tie=win&wanted=50&foe={opponent}&foe_tie=coin"
+  )
+  kinds = [old_kind, house_kind].sorted()
+  is_unlike = kinds == ["counted", "summed"]
+  expect tab.count(css(".worth")) == if is_unlike { 0 } else { 1 }
+  expect tab.has_text(css(".verdict"), "hit") == (is_unlike or kinds == ["counted", "counted"])
+  for question in Question.all {
+    tab.click(question.label)
+    if is_unlike { expect not tab.screen().contains("nearest to") }
+    if question is :target | :opposed {
+      expect tab.has_text(css(".equivalent"), "is nearest to a flat") == not is_unlike
+      expect tab.has_text(css(".equivalent"), "so no flat bonus compares them") == is_unlike
+    }
+  }
+}

@@ -72,3 +72,12 @@ test "a target that would keep the old difficulty says so if no roll can make it
     "To stay closest to the old difficulty, give the house rule a target of 19, for 0%. But no roll can make it, and 18 gives 2.51%.",
   ]
 }
+
+test "hits beside a total get no flat bonus, but do get the target that keeps the old difficulty" {
+  tab = open_tab("/?old=1d20&house=6d6>=5&target=15&tie=win&wanted=50&foe=d6&foe_tie=coin")
+  expect tab.texts(css(".answer strong")) == ["30.00%", "0%"]
+  expect tab.texts(css(".finding")) == [
+    "One rule counts hits and the other adds up its dice, so no flat bonus compares them.",
+    "To stay closest to the old difficulty, give the house rule a target of 3, for 31.96%.",
+  ]
+}

@@ -1,4 +1,5 @@
 .verdict { display: grid; grid-template-columns: auto minmax(0, 1fr); align-items: center; gap: 1rem; }
+.verdict:not(:has(.worth)) { grid-template-columns: minmax(0, 1fr); min-height: 4.6rem; }
 
 .worth {
   display: grid;
