@@ -41,6 +41,7 @@ footer label { flex: none; }
 .column.succeeds { background: color-mix(in srgb, var(--primary-text) 9%, transparent); }
 .column:hover { background: color-mix(in srgb, var(--foreground) 9%, transparent); }
 .tick { position: absolute; top: calc(100% + 0.35rem); left: 50%; translate: -50%; }
+.unit { position: absolute; top: calc(100% + 0.35rem); right: calc(100% + 0.8rem); font-weight: 600; }
 
 .flag { position: absolute; inset: -0.3rem auto 0 50%; border-left: 1px dashed var(--primary-text); }
 
@@ -75,7 +76,7 @@ footer label { flex: none; }
 .stripe { position: absolute; left: 0; width: 100%; min-width: 1px; height: 3px; background: var(--side); }
 .stripe.old_rule { top: calc(100% + 3px); }
 .stripe.house_rule { top: calc(100% + 7px); }
-.dense .tick { top: calc(100% + 12px); }
+.dense :is(.tick, .unit) { top: calc(100% + 12px); }
 
 @media (prefers-reduced-motion: no-preference) {
   .plot:not(.dense) .bar { transition: height 0.25s ease-out; }

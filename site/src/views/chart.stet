@@ -34,7 +34,13 @@ pub view Chart() {
       class.dense={is_dense(@frame)}
       role="slider"
       tabindex="0"
-      aria-label="The target, on a chart of each result's chance"
+      aria-label={
+        if session.scale is :hits {
+          "The target, on a chart of the chance of each number of hits"
+        } else {
+          "The target, on a chart of each result's chance"
+        }
+      }
       aria-valuenow={session.setup.target}
       aria-valuemin={@frame.first}
       aria-valuemax={@frame.last}
@@ -45,6 +51,7 @@ pub view Chart() {
       <div class="grid">
         for percent in @frame.grid_lines() { <div><span>"{percent}%"</span></div> }
       </div>
+      if session.scale is :hits { <span class="unit">"Hits"</span> }
       for total in @frame.first..=@frame.last {
         <Column
           frame={@frame}
@@ -76,7 +83,11 @@ fn hint(shown: Frame, whole: Frame) -> Text {
     return "Pick a result to make it the target. Even the rarest gets a sliver of a bar."
   }
 
-  "Rarer results are still possible, from {words.number(whole.first)} to {words.number(whole.last)}."
+  "Rarer results are still possible, from {words.number(whole.first)} to {in_units(whole.last)}."
+}
+
+fn in_units(total: Int) -> Text {
+  if session.scale is :hits { words.hits(total) } else { words.number(total) }
 }
 
 view Column(frame: Frame, reading: Reading, total: Int, ...div) {
@@ -107,7 +118,7 @@ view Column(frame: Frame, reading: Reading, total: Int, ...div) {
 
 view Readout(reading: Reading, total: Int) {
   <p class="readout">
-    <span class="muted">"{reading.label} {words.number(total)}"</span>
+    <span class="muted">"{reading.label} {in_units(total)}"</span>
     for side in Side.all {
       <span class="key {side.name}">
         "{side.title} " <b>{reading.chance(session.odds(side), total).percent()}</b>

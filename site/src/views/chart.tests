@@ -99,3 +99,18 @@ test "zooming in keeps the figures for a target that it leaves off, and zooming 
   expect tab.count(css(".column")) == 41 and tab.count(css("[data-total='45'] .flag")) == 1
   expect not tab.is_visible("Rarer results are still possible, from 5 to 45.")
 }
+
+test "the chart says that its numbers are hits only when both rules count them" {
+  tab = open_tab("/?old=2d10>=6f1&house=20d10!5>=8&target=1&tie=win&wanted=50&foe=d6&foe_tie=coin")
+  expect tab.texts(css(".unit")) == ["Hits"] and tab.count(css(".column")) == 123
+  expect tab.texts(css(".readout span"))[..2] == ["Exactly 1 hit", "Old rule 40.00%"]
+  tab.hover(css("[data-total='120']"))
+  expect tab.texts(css(".readout span")) == ["Exactly 120 hits", "Old rule 0%", "House rule <0.01%"]
+  tab.hover(css("[data-total='-2']"))
+  expect tab.texts(css(".readout span")) == ["Exactly −2 hits", "Old rule 1.00%", "House rule 0%"]
+  tab.click("Zoom in")
+  expect tab.is_visible("Rarer results are still possible, from −2 to 120 hits.")
+
+  tab.type("Old rule notation", each("2d10", "2d10>=6f1 + d4"))
+  expect tab.count(css(".unit")) == 0 and not tab.has_text(css(".overview figure"), "hit")
+}
