@@ -12,6 +12,7 @@ pub table Example | title: Str                 | old_rule: Str | house_rule: Str
   greatsword      | "Reroll weak damage"       | "2d6 + 3"     | "2d6ro<=2 + 3"   | 11
   exploding       | "Sixes explode"            | "2d6"         | "2d6!2"          | 10
   extra_die       | "One more die in the pool" | "5d10!1kh3"   | "6d10!1kh3"      | 25
+  double_tens     | "Tens count double"        | "6d10>=7"     | "6d10>=7dbl"     | 3
 }
 
 pub fn Example.to_setup(self) -> Setup {

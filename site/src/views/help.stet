@@ -24,6 +24,10 @@ const notation_guide: List<(Text, Text)> = [
   ("2d6rr<=2", "Reroll 1s and 2s every time"),
   ("2d6!3", "A 6 earns an extra roll, up to 3 times for each die"),
   ("d20 - d4", "Add or subtract other dice"),
+  ("8d10>=7", "Count hits: each 7 or more is one"),
+  ("8d10>=7f1", "Each 1 cancels a hit"),
+  ("8d10>=7f<=2", "Each 1 or 2 cancels a hit"),
+  ("8d10>=7dbl", "Each 10 is two hits"),
 ]
 
 pub view NotationGuide() {
@@ -36,5 +40,8 @@ pub view NotationGuide() {
       }
     </dl>
     <p class="muted">"Rerolls come first, then extra rolls, and then the dice are kept."</p>
+    <p class="muted">
+      "Counted dice are kept by their hits. An extra roll can hit, but never cancels."
+    </p>
   </menus.Popover>
 }
