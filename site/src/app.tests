@@ -44,6 +44,21 @@ test "the largest rules fit a phone, under every question" {
   expect tab.texts(css(".answer strong")) == ["0%", "<0.01%"]
 }
 
+test "the most hits that a rule can score fit a phone, under every question" {
+  set_time_limit(120s)
+  most = "20d10!5>=8f1dbl%2B20d10!5>=8dbl%2B20d10!5>=8f1%2B99"
+  tab = open_tab(
+    "/?old=-20d100ro1!5>=2f1&house={most}&target=699&tie=win&wanted=50&foe=8d10>=7&foe_tie=reroll"
+  )
+  tab.resize(360, 800)
+  for question in tab_labels {
+    tab.click(question)
+    expect not tab.overflows_horizontally(css("html"))
+  }
+
+  expect tab.texts(css(".answer strong")) == ["0%", "<0.01%"]
+}
+
 test "random clicking and typing breaks nothing" {
   set_time_limit(5m)
   tab = open_tab("/")

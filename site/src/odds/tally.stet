@@ -4,6 +4,9 @@ import big { Nat }
 
 pub type Tally = List<Nat>
 
+// Halving a shorter tally than this saves nothing.
+const least_to_halve = 6
+
 pub spec fn total(tally: [Nat]) -> Int { tally.sum(ways => ways.value()) }
 
 pub spec fn ways_at(tally: [Nat], at: Int) -> Int {
@@ -42,7 +45,46 @@ pub spec fn ways_to_sum(first: [Nat], count: Int, second: [Nat], sum: Int) -> In
 }
 
 // Counts each sum of one result from `first` and one from `second`.
+//
+// Counted dice can have hundreds of results, each with hundreds of digits of ways, so this saves on
+// multiplying, by Karatsuba's method. An even sum comes from two even results or two odd ones. An
+// odd sum comes from one of each, and those pairs are what's left when the others are taken from
+// all.
 pub fn of_sums(first: [Nat], second: [Nat]) -> Tally {
+  claim total(result) == total(first) * total(second)
+  claim every sum: Size {
+    ways_at(result, sum) == ways_to_sum(first, first.size, second, sum)
+  }
+
+  claim if is_trimmed(first) and is_trimmed(second) { is_trimmed(result) }
+
+  if min(first.size, second.size) < least_to_halve { return pair_by_pair(first, second) }
+
+  evens = of_sums(every_other(first, 0), every_other(second, 0))
+  odds = of_sums(every_other(first, 1), every_other(second, 1))
+  all = of_sums(in_twos(first), in_twos(second))
+  List.filled_by(first.size + second.size - 1, sum => {
+    half = sum / 2
+    if sum % 2 == 0 {
+      ways_to(evens, half).add(ways_to(odds, half - 1))
+    } else {
+      alike = ways_to(evens, half).add(ways_to(odds, half))
+      ways_to(all, half).checked_sub(alike) else panic("those pairs are among them all")
+    }
+  })
+}
+
+fn ways_to(tally: [Nat], at: Int) -> Nat { tally.get(at) else Nat.zero() }
+
+fn every_other(tally: [Nat], from: Size) -> Tally {
+  List.filled_by((tally.size + 1) / 2, at => ways_to(tally, 2 * at + from))
+}
+
+fn in_twos(tally: [Nat]) -> Tally {
+  List.filled_by((tally.size + 1) / 2, at => ways_to(tally, 2 * at).add(ways_to(tally, 2 * at + 1)))
+}
+
+fn pair_by_pair(first: [Nat], second: [Nat]) -> Tally {
   claim total(result) == total(first) * total(second)
   claim every sum: Size {
     ways_at(result, sum) == ways_to_sum(first, first.size, second, sum)

@@ -4,7 +4,8 @@ import ./pool { Pool }
 pub const max_pools = 3
 pub const max_bonus = 99
 
-// The work grows with the square of a rule's reach. At this much, it takes a fraction of a second.
+// The work grows with the square of a rule's reach. At this much, summed dice take a fraction of a
+// second. Counted dice have far more ways to fall, and can take several seconds.
 pub const max_reach = 600
 
 pub type Bonus = Int where -max_bonus <= it <= max_bonus
@@ -53,8 +54,8 @@ pub fn Rule.counts_hits(self) -> Bool { @pools.all(pool => pool.hits is not none
 
 fn Rule.is_all_summed(self) -> Bool { @pools.all(pool => pool.hits is none) }
 
-// What two rules' results are, side by side. They're `unlike` if one rule's are hits and the other's
-// have none in them, and then no flat bonus could turn one into the other.
+// What two rules' results are, side by side. They're `unlike` if one rule's are hits and the
+// other's have none in them, and then no flat bonus could turn one into the other.
 pub type Scale = totals | hits | unlike
 
 pub fn Scale.between(one: Rule, other: Rule) -> Scale {

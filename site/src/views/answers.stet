@@ -37,7 +37,9 @@ pub view EquivalentBonus(old_odds: Distribution, mark: Int, ties: Ties, house_ch
   <p class="finding equivalent">
     <Icon name={icons.scale}/>
     if session.scale is :unlike {
-      <span>"One rule counts hits and the other adds up its dice, so no flat bonus compares them."</span>
+      <span>
+        "One rule counts hits and the other adds up its dice, so no flat bonus compares them."
+      </span>
     } else {
       bonus = matching.bonus(old_odds, mark, ties, house_chance)
       chance = contest.outcome(old_odds, mark - bonus, ties).win
