@@ -2,6 +2,8 @@
 // adding one tally into another.
 import big { Nat }
 
+part proofs/tally
+
 pub type Tally = List<Nat>
 
 // Halving a shorter tally than this saves nothing.
@@ -60,28 +62,47 @@ pub fn of_sums(first: [Nat], second: [Nat]) -> Tally {
 
   if min(first.size, second.size) < least_to_halve { return pair_by_pair(first, second) }
 
-  evens = of_sums(every_other(first, 0), every_other(second, 0))
-  odds = of_sums(every_other(first, 1), every_other(second, 1))
-  all = of_sums(in_twos(first), in_twos(second))
-  List.filled_by(first.size + second.size - 1, sum => {
-    half = sum / 2
-    if sum % 2 == 0 {
-      ways_to(evens, half).add(ways_to(odds, half - 1))
-    } else {
-      alike = ways_to(evens, half).add(ways_to(odds, half))
-      ways_to(all, half).checked_sub(alike) else panic("those pairs are among them all")
-    }
-  })
+  (mine, theirs) = (Halves(first), Halves(second))
+  evens = of_sums(mine.evens, theirs.evens)
+  odds = of_sums(mine.odds, theirs.odds)
+  all = of_sums(mine.both, theirs.both)
+  sums = List.filled_by(first.size + second.size - 1, sum => from_halves(evens, odds, all, sum))
+  prove every sum in 0..sums.size {
+    sums[sum].value() == ways_to_sum(first, first.size, second, sum)
+  } by {
+    halves_make_the_whole(first, second, mine, theirs, evens, odds, all, sum)
+  }
+
+  proof no_sum_is_left_out(first, second, sums)
+  sums
 }
 
-fn ways_to(tally: [Nat], at: Int) -> Nat { tally.get(at) else Nat.zero() }
+fn from_halves(evens: [Nat], odds: [Nat], all: [Nat], sum: Size) -> Nat {
+  claim result.value() == ways_by_halves(evens, odds, all, sum)
 
-fn every_other(tally: [Nat], from: Size) -> Tally {
-  List.filled_by((tally.size + 1) / 2, at => ways_to(tally, 2 * at + from))
+  half = sum / 2
+  if sum % 2 == 0 { return ways_to(evens, half).add(ways_to(odds, half - 1)) }
+  alike = ways_to(evens, half).add(ways_to(odds, half))
+  ways_to(all, half).checked_sub(alike) else panic("those pairs are among them all")
 }
 
-fn in_twos(tally: [Nat]) -> Tally {
-  List.filled_by((tally.size + 1) / 2, at => ways_to(tally, 2 * at).add(ways_to(tally, 2 * at + 1)))
+fn ways_to(tally: [Nat], at: Int) -> Nat {
+  claim result.value() == ways_at(tally, at)
+
+  tally.get(at) else Nat.zero()
+}
+
+// A tally's results in twos: the even one of each two, the odd one, and both together.
+type Halves { evens: Tally, odds: Tally, both: Tally }
+
+fn Halves.new(tally: [Nat]) -> Halves {
+  claim result.are_of(tally)
+
+  size = (tally.size + 1) / 2
+  evens = List.filled_by(size, at => ways_to(tally, 2 * at))
+  odds = List.filled_by(size, at => ways_to(tally, 2 * at + 1))
+  both = List.filled_by(size, at => evens[at].add(odds[at]))
+  Halves { evens, odds, both }
 }
 
 fn pair_by_pair(first: [Nat], second: [Nat]) -> Tally {
