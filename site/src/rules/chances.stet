@@ -107,14 +107,27 @@ fn adding_on_top_face(die: Distribution, extra: Distribution) -> Distribution {
 
 // What one counted die scores, if its first face is from `die` and it has `left` extra rolls to
 // earn.
-fn hits_of_die(die: Distribution, sides: Sides, hits: Hits, left: ExtraRolls) -> Distribution {
+fn hits_of_die(
+  die: Distribution,
+  sides: Sides,
+  hits: Hits,
+  left: ExtraRolls,
+  is_extra: Bool = false,
+) -> Distribution {
+  require hits.least <= sides
+  claim every first: Rolls {
+    if die.counts(first) {
+      result.counts(meaning.judged(first, sides, hits, is_extra, left))
+    }
+  }
+
   extra = if left == 0 {
     Distribution.certain(0)
   } else {
-    hits_of_die(Distribution.fair_die(sides), sides, hits.for_extra_rolls(), left - 1)
+    hits_of_die(Distribution.fair_die(sides), sides, hits, left - 1, is_extra: true)
   }
 
-  scoring_each_face(die, sides, hits, extra)
+  scoring_each_face(die, sides, hits, is_extra, extra)
 }
 
 // Several faces can score what the top face does, so the extra rolls are added while it's still
@@ -123,13 +136,30 @@ fn scoring_each_face(
   die: Distribution,
   sides: Sides,
   hits: Hits,
+  is_extra: Bool,
   extra: Distribution,
 ) -> Distribution {
+  require hits.least <= sides
+  claim every first: Rolls {
+    every more: Rolls {
+      if die.counts(first) and extra.counts(more) {
+        result.counts(meaning.scoring(first, sides, hits, is_extra, more))
+      }
+    }
+  } by {
+    hits_are_counted(die, sides, hits, is_extra, extra, first, more, result)
+  }
+
   ignored: Tally = [extra.outcomes]
   var ways = Tally()  // This starts at −1, which is the least that a die can score.
   for at, face_ways in die.ways {
+    invariant tally.total(ways) == tally.total(die.ways[..at]) * extra.outcomes.value()
+    invariant every score: Int {
+      tally.ways_at(ways, score + 1) == ways_to_score(die, at, sides, hits, is_extra, extra, score)
+    }
+
     face = die.lowest + at
-    place = hits.score(face, sides) + 1
+    place = hits.score(face, sides, is_extra) + 1
     if face == sides {
       tally.add_into(edit ways, extra.ways, place + extra.lowest, face_ways)
     } else {

@@ -21,7 +21,7 @@ pub spec fn of_pool(pool: Pool) -> Rolls {
 pub spec fn of_die(pool: Pool) -> Rolls {
   match pool.hits {
     none => with_extra_rolls(after_reroll(pool), pool.sides, pool.extra_rolls)
-    some(hits) => judged(after_reroll(pool), pool.sides, hits, true, pool.extra_rolls)
+    some(hits) => judged(after_reroll(pool), pool.sides, hits, false, pool.extra_rolls)
   }
 }
 
@@ -63,31 +63,35 @@ pub spec fn adding_on(die: Rolls, top: Int, extra: Rolls) -> Rolls {
 }
 
 // A counted die scores the hits of its face, and on a top face those of an extra roll too, while
-// any are left. That roll is judged by itself, and can't cancel.
-pub spec fn judged(die: Rolls, sides: Int, hits: Hits, can_cancel: Bool, left: Int) -> Rolls {
+// any are left. That roll is judged by itself.
+pub spec fn judged(die: Rolls, sides: Int, hits: Hits, is_extra: Bool, left: Int) -> Rolls {
   decreases left
 
   extra = if left <= 0 {
     rolls.only(0)
   } else {
-    judged(faces(1, sides), sides, hits, false, left - 1)
+    judged(faces(1, sides), sides, hits, true, left - 1)
   }
 
-  scoring(die, sides, face => hits_on(face, sides, hits, can_cancel), extra)
+  scoring(die, sides, hits, is_extra, extra)
 }
 
-pub spec fn scoring(die: Rolls, top: Int, score: fn(Int) -> Int, extra: Rolls) -> Rolls {
-  Rolls {
-    results: die.results.flat_map(face => extra.results.map(more => if face == top {
-      score(face) + more
-    } else {
-      score(face)
-    })),
-  }
+pub spec fn scoring(die: Rolls, top: Int, hits: Hits, is_extra: Bool, extra: Rolls) -> Rolls {
+  Rolls { results: die.results.flat_map(face => scores_with(face, top, hits, is_extra, extra)) }
 }
 
-pub spec fn hits_on(face: Int, top: Int, hits: Hits, can_cancel: Bool) -> Int {
+pub spec fn scores_with(
+  face: Int,
+  top: Int,
+  hits: Hits,
+  is_extra: Bool,
+  extra: Rolls,
+) -> List<Int> {
+  extra.results.map(more => hits_on(face, top, hits, is_extra) + if face == top { more } else { 0 })
+}
+
+pub spec fn hits_on(face: Int, top: Int, hits: Hits, is_extra: Bool) -> Int {
   (if face >= hits.least { 1 } else { 0 })
     + (if hits.is_top_doubled and face == top { 1 } else { 0 })
-    - (if can_cancel and face <= hits.cancels_up_to { 1 } else { 0 })
+    - (if face <= hits.cancels_up_to and not is_extra { 1 } else { 0 })
 }

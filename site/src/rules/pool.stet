@@ -80,11 +80,9 @@ pub fn Hits.cancelling(self, up_to: u8) -> Hits {
   Hits { ..self, cancels_up_to: min(up_to, @least - 1) }
 }
 
-pub fn Hits.score(self, face: Int, sides: Sides) -> Int {
-  if face <= @cancels_up_to { return -1 }
+// An extra roll is judged as any other face is, except that it never cancels.
+pub fn Hits.score(self, face: Int, sides: Sides, is_extra: Bool = false) -> Int {
+  if face <= @cancels_up_to and not is_extra { return -1 }
   if face < @least { return 0 }
   if face == sides and @is_top_doubled { 2 } else { 1 }
 }
-
-// An extra roll is judged as any other face is, except that it never cancels.
-pub fn Hits.for_extra_rolls(self) -> Hits { Hits { ..self, cancels_up_to: 0 } }

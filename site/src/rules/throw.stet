@@ -17,9 +17,7 @@ pub data Die {
 // What each of the die's faces is worth, if the die is kept.
 pub fn Die.scores(self) -> List<Int> {
   hits = @hits else return @faces
-  List.filled_by(@faces.size, at => {
-    (if at == 0 { hits } else { hits.for_extra_rolls() }).score(@faces[at], @sides)
-  })
+  List.filled_by(@faces.size, at => hits.score(@faces[at], @sides, is_extra: at > 0))
 }
 
 fn Die.score(self) -> Int { @scores().sum() }

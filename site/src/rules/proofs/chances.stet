@@ -1,4 +1,5 @@
-// Why the tallies of a reroll and of an extra roll count the rolls that meaning.stet lists.
+// Why the tallies of a reroll, of an extra roll and of hits count the rolls that meaning.stet
+// lists.
 part of chances
 
 proof fn rerolls_are_counted(sides: Int, low: Int, odds: Distribution) {
@@ -101,4 +102,126 @@ proof fn two_faces(die: [Int], one: Int, one_ways: Int, other: Int, other_ways: 
   claim die.sum(
     face => (if face == one { one_ways } else { 0 }) + (if face == other { other_ways } else { 0 })
   ) == die.count(face => face == one) * one_ways + die.count(face => face == other) * other_ways
+}
+
+// How many of the extra roll's outcomes leave a die that shows `face` with `score` hits.
+spec fn ways_from(
+  face: Int,
+  top: Int,
+  hits: Hits,
+  is_extra: Bool,
+  extra: Distribution,
+  score: Int,
+) -> Int {
+  opaque
+
+  rest = score - meaning.hits_on(face, top, hits, is_extra)
+  if face == top { extra.level(rest) } else if rest == 0 { extra.outcomes.value() } else { 0 }
+}
+
+// The ways to `score` that start from one of the die's first `count` faces.
+spec fn ways_to_score(
+  die: Distribution,
+  count: Int,
+  top: Int,
+  hits: Hits,
+  is_extra: Bool,
+  extra: Distribution,
+  score: Int,
+) -> Int {
+  range_list(0, count).sum(
+    at => tally.ways_at(die.ways, at)
+      * ways_from(die.lowest + at, top, hits, is_extra, extra, score)
+  )
+}
+
+proof fn one_face_is_counted(
+  face: Int,
+  top: Int,
+  hits: Hits,
+  is_extra: Bool,
+  extra: Distribution,
+  more: Rolls,
+  score: Int,
+) {
+  require extra.counts(more)
+  claim meaning.scores_with(face, top, hits, is_extra, more).count(roll => roll == score)
+    == ways_from(face, top, hits, is_extra, extra, score)
+
+  spec own = meaning.hits_on(face, top, hits, is_extra)
+  distribution.splits_the_rolls(extra, more, score - own)
+  prove extra.outcomes.value() == more.results.size
+  if face == top {
+    prove meaning.scores_with(face, top, hits, is_extra, more)
+      == more.results.map(roll => own + roll)
+  } else {
+    prove every roll in meaning.scores_with(face, top, hits, is_extra, more) { roll == own }
+  }
+}
+
+proof fn one_score_is_counted(
+  die: Distribution,
+  top: Int,
+  hits: Hits,
+  is_extra: Bool,
+  extra: Distribution,
+  first: Rolls,
+  more: Rolls,
+  score: Int,
+) {
+  require die.counts(first) and extra.counts(more)
+  claim meaning.scoring(first, top, hits, is_extra, more).results.count(roll => roll == score)
+    == ways_to_score(die, die.ways.size, top, hits, is_extra, extra, score)
+
+  prove every face in first.results {
+    meaning.scores_with(face, top, hits, is_extra, more).count(roll => roll == score)
+      == ways_from(face, top, hits, is_extra, extra, score)
+  } by {
+    one_face_is_counted(face, top, hits, is_extra, extra, more, score)
+  }
+
+  rolls.count_by_parts(
+    first.results,
+    face => meaning.scores_with(face, top, hits, is_extra, more),
+    roll => roll == score,
+  )
+  distribution.no_roll_is_outside(die, first)
+  distribution.sum_by_results(
+    die,
+    first,
+    face => ways_from(face, top, hits, is_extra, extra, score),
+    die.ways.size,
+  )
+}
+
+proof fn hits_are_counted(
+  die: Distribution,
+  top: Int,
+  hits: Hits,
+  is_extra: Bool,
+  extra: Distribution,
+  first: Rolls,
+  more: Rolls,
+  odds: Distribution,
+) {
+  require die.counts(first) and extra.counts(more)
+  require odds.outcomes.value() == die.outcomes.value() * extra.outcomes.value()
+  require every at in 0..odds.ways.size {
+    odds.ways[at].value()
+      == ways_to_score(die, die.ways.size, top, hits, is_extra, extra, odds.lowest + at)
+  }
+
+  spec all = meaning.scoring(first, top, hits, is_extra, more)
+  claim odds.counts(all)
+
+  rolls.size_by_parts(
+    first.results,
+    face => meaning.scores_with(face, top, hits, is_extra, more),
+    more.results.size,
+  )
+  prove every at in 0..odds.ways.size {
+    odds.ways[at].value() == all.results.count(roll => roll == odds.lowest + at)
+  } by {
+    one_score_is_counted(die, top, hits, is_extra, extra, first, more, odds.lowest + at)
+  }
 }
