@@ -1,7 +1,10 @@
 // What a rule means, for the claims: every way that its dice could fall at the table. So that those
 // are equally likely, each roll that might be needed is made, even if it's then ignored.
+import ../odds/comparing
 import ../odds/rolls { Rolls, faces }
 import ./pool { Hits, Pool }
+
+part proofs/meaning
 
 pub spec fn of_pools(pools: [Pool], bonus: Int) -> Rolls {
   pool = pools.last() else return rolls.only(bonus)

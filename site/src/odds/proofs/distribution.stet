@@ -26,6 +26,14 @@ pub proof fn splits_the_rolls(odds: Distribution, all: Rolls, mark: Int) {
   first_results_are_counted(odds, all, min(max(mark + 1 - odds.lowest, 0), odds.ways.size))
 }
 
+pub proof fn reaches_as_often(odds: Distribution, all: Rolls, mark: Int) {
+  require odds.counts(all)
+  claim odds.level(mark) + odds.above(mark) == all.results.count(roll => roll >= mark)
+  claim odds.outcomes.value() == all.results.size
+
+  splits_the_rolls(odds, all, mark)
+}
+
 // A sum over the rolls can be taken a result at a time.
 pub proof fn sum_by_results(odds: Distribution, all: Rolls, f: fn(Int) -> Int, count: Int) {
   require odds.counts(all) and 0 <= count <= odds.ways.size

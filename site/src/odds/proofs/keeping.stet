@@ -318,7 +318,7 @@ proof fn highest_are_counted(
 spec fn mirrored(hand: [Int]) -> List<Int> { hand.reversed().map(roll => -roll) }
 
 // In a hand that's in order, each place gets the new die, or else the nearer of its neighbors.
-proof fn places(hand: [Int], roll: Int) {
+pub proof fn places(hand: [Int], roll: Int) {
   require rolls.is_in_order(hand)
   claim every at, found in rolls.placed(hand, roll) {
     found
