@@ -51,6 +51,8 @@ pub proof fn a_higher_face_is_never_likelier(harder: Pool, easier: Pool, hits: I
 
   (fewer, more) = (meaning.of_pool(harder), meaning.of_pool(easier))
   meaning.a_harder_pool_scores_no_more(harder, easier)
+
+  // No fall of the dice scores more, so no more of them reach that many hits.
   comparing.reaches_no_more_often(fewer.results, more.results, hits)
   if chances.of_pool(harder) returns hard { distribution.reaches_as_often(hard, fewer, hits) }
   if chances.of_pool(easier) returns easy { distribution.reaches_as_often(easy, more, hits) }

@@ -74,8 +74,6 @@ pub proof fn kept_dice(
       roll => rolls.scores(low, rolls.placed(low_hand, roll), left - 1, from, to),
       roll => rolls.scores(high, rolls.placed(high_hand, roll), left - 1, from, to),
     )
-  } else if 0 <= from <= to <= low_hand.size {
-    sums(low_hand[from..to], high_hand[from..to])
   }
 }
 
@@ -84,13 +82,7 @@ proof fn one_more_die(low_hand: [Int], high_hand: [Int], low: Int, high: Int) {
   require rolls.is_in_order(low_hand) and rolls.is_in_order(high_hand)
   claim is_never_higher(rolls.placed(low_hand, low), rolls.placed(high_hand, high))
 
+  // In each hand, a place gets the new die or a neighbor, and those are all no higher in the first.
   keeping.places(low_hand, low)
   keeping.places(high_hand, high)
-}
-
-proof fn sums(low: [Int], high: [Int]) {
-  require is_never_higher(low, high)
-  claim low.sum() <= high.sum()
-
-  if low.size > 0 { sums(low[..low.size - 1], high[..high.size - 1]) }
 }

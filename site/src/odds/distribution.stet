@@ -35,16 +35,9 @@ pub fn Distribution.trimmed(lowest: Int, ways: [Nat], take outcomes: Nat) -> Dis
   claim every total: Int { result.level(total) == tally.ways_at(ways, total - lowest) }
 
   var from = 0, to = ways.size
-  while ways[from].is_zero() {
-    invariant 0 <= from <= ways.size and tally.total(ways[..from]) == 0
-    invariant every at in 0..from { ways[at].value() == 0 }
-
-    from += 1
-  }
-
+  while ways[from].is_zero() { from += 1 }
   while ways[to - 1].is_zero() {
     invariant from < to <= ways.size and tally.total(ways[from..to]) == outcomes.value()
-    invariant every at in to..ways.size { ways[at].value() == 0 }
 
     to -= 1
   }

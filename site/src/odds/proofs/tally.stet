@@ -49,8 +49,6 @@ proof fn even_sums(
     one_more_result(first, 2 * last + 1, second, 2 * half)
     one_more_result(mine.evens, last, theirs.evens, half)
     one_more_result(mine.odds, last, theirs.odds, half - 1)
-    prove ways_at(theirs.evens, half - last) == ways_at(second, 2 * half - 2 * last)
-    prove ways_at(theirs.odds, half - 1 - last) == ways_at(second, 2 * half - (2 * last + 1))
   }
 }
 
@@ -77,8 +75,6 @@ proof fn odd_sums(
     one_more_result(mine.both, last, theirs.both, half)
     one_more_result(mine.evens, last, theirs.evens, half)
     one_more_result(mine.odds, last, theirs.odds, half)
-    prove ways_at(theirs.odds, half - last) == ways_at(second, 2 * half + 1 - 2 * last)
-    prove ways_at(theirs.evens, half - last) == ways_at(second, 2 * half + 1 - (2 * last + 1))
   }
 }
 
@@ -114,10 +110,7 @@ proof fn out_of_reach(first: [Nat], count: Int, second: [Nat], sum: Int) {
   decreases count
   claim ways_to_sum(first, count, second, sum) == 0
 
-  if count > 0 {
-    out_of_reach(first, count - 1, second, sum)
-    one_more_result(first, count - 1, second, sum)
-  }
+  if count > 0 { out_of_reach(first, count - 1, second, sum) }
 }
 
 // The ways to get any sum below `limit`.
@@ -135,9 +128,6 @@ proof fn one_more_row(first: [Nat], count: Int, second: [Nat], limit: Int) {
   if limit > 0 {
     one_more_row(first, count, second, limit - 1)
     one_more_result(first, count, second, limit - 1)
-    prove total(second[..min(max(limit - count, 0), second.size)])
-      == total(second[..min(max(limit - 1 - count, 0), second.size)])
-        + ways_at(second, limit - 1 - count)
   }
 }
 
@@ -177,5 +167,4 @@ proof fn no_sum_is_left_out(first: [Nat], second: [Nat], sums: [Nat]) {
   }
 
   out_of_reach(first, first.size - 1, second, sums.size - 1)
-  one_more_result(first, first.size - 1, second, sums.size - 1)
 }

@@ -150,13 +150,6 @@ proof fn one_face_is_counted(
 
   spec own = meaning.hits_on(face, top, hits, is_extra)
   distribution.splits_the_rolls(extra, more, score - own)
-  prove extra.outcomes.value() == more.results.size
-  if face == top {
-    prove meaning.scores_with(face, top, hits, is_extra, more)
-      == more.results.map(roll => own + roll)
-  } else {
-    prove every roll in meaning.scores_with(face, top, hits, is_extra, more) { roll == own }
-  }
 }
 
 proof fn one_score_is_counted(
