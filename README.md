@@ -34,7 +34,7 @@ The address holds the whole setup, so **Copy link** sends it to the group. After
 
 A group's options come in any order, each once, and are written back as in `8d10ro1!2kh5>=7f1dbl`. `>7`, `f2` and `ro2` are refused, since other tools read them in two ways.
 
-A rule can have 3 groups of up to 20 dice, with up to 100 sides and 5 extra rolls, and a bonus from −99 to 99. All its dice together may show at most 600, which keeps the page quick. Toward that, a counted group's dice, kept or not, count the most hits that they could score.
+A rule can have 3 groups of up to 20 dice, with up to 100 sides and 5 extra rolls, and a bonus from −99 to 99. All its dice together may show at most 600. Toward that, a counted group's dice, kept or not, count the most hits that they could score. That keeps the page quick, except where dozens of counted dice all earn several extra rolls: with sixty such dice in both rules and the opponent's roll, **Against a roll** takes about 4 seconds for d10s and 13 for d100s.
 
 ## The rules of the page
 
@@ -60,9 +60,9 @@ A rule can have 3 groups of up to 20 dice, with up to 100 sides and 5 extra roll
 
 ## What's proved and what's tested
 
-**Chances are exact fractions that add up to one.** It's proved that each result gets exactly its share of a plain list of every way that the rule's dice could fall, through rerolls, extra rolls, keeping, adding, subtracting and the bonus. The shares add up to exactly one, and so do those of a win, a draw and a loss. A written fraction is proved to equal its chance and to be in lowest terms, and a percentage to be the nearest hundredth, or else "<0.01%" or ">99.99%". So percentages may not add up to 100.
+**Chances are exact fractions that add up to one.** It's proved that each result gets exactly its share of a plain list of every way that the rule's dice could fall, through rerolls, extra rolls, counting hits face by face, keeping, adding, subtracting and the bonus. The shares add up to exactly one, and so do those of a win, a draw and a loss. A written fraction is proved to equal its chance and to be in lowest terms, and a percentage to be the nearest hundredth, or else "<0.01%" or ">99.99%". So percentages may not add up to 100.
 
-That list is a definition, in rules/meaning.stet and odds/rolls.stet. It takes "reroll every time" to leave the other faces equally likely. That it's what players mean is only tested: against a separate list for small pools, known answers, and 10,000 throws of large pools.
+That list is a definition, in rules/meaning.stet and odds/rolls.stet. It takes "reroll every time" to leave the other faces equally likely. That it's what players mean is only tested: against a separate list for small pools, summed and counted, known answers, and 10,000 throws of large pools.
 
 **A possible result is never shown as impossible.** It's proved that a result which the dice can roll has a chance above zero, and that a chance is written as "0%" or "0" only if it's zero, and as "100%" or "1" only if it's one. Of the chart's layout, it's proved that:
 
@@ -73,11 +73,13 @@ That list is a definition, in rules/meaning.stet and odds/rolls.stet. It takes "
 
 That the page draws this layout is only tested, as is its saying that what "Zoom in" left off is still possible. Every bar is measured on charts of 60, 61 and 1,399 results, on a wide screen and a phone. On a chart of over 60 results the two rules' bars overlap, so each rule also has a stripe under all that it can roll. test/rarest_bars.py checks on seven charts that each bar changes the pixels where it stands and that each result shows in its own rule's color, in light and dark. On two, it checks that every bar, meter and key shows in high contrast and on paper. On a crowded chart several results can share a pixel, which can hide that one of them is impossible, so there it's the line above the chart and the table that tell them apart.
 
+**Asking for a higher face never helps.** It's proved, of two counted groups that differ only in their least hit, that the one with the higher is never likelier to score at least any number of hits. That's the group's own score, before it's added or subtracted.
+
 **Ties follow the chosen rule.** It's proved that ties go where the rule says, and that no rule takes an outright win from either side. Against a roll, it's proved that the outright wins, the ties and the losses are just the pairs of rolls in which the player's is higher, equal and lower. That the page passes on the rolls and the rule that were picked is only tested.
 
 **The suggested target is the closest.** It's proved that no whole number's chance comes closer to the wanted one, and that of two equally close targets the lower is suggested, though never one below the first that can't be missed. The flat bonus against a target or a roll is proved to be the closest too, and of those the nearest to 0. For the headline, it's proved that each average is that of every way to roll, that the gain is the house rule's less the old rule's, and that it's rounded and written correctly. Reading the wanted chance from its field, and the sentences around these figures, are only tested.
 
-The proofs are about calls that return. That they do is only tested, on generated rules and on the largest. The limits on a rule are checked whenever one is made. The notation, the controls, links, Back and Undo, explanations, sample throws and all that the page shows are only tested.
+The proofs are about calls that return. That they do is only tested, on generated rules and on the largest. The limits on a rule are checked whenever one is made. What a counted group counts toward them, when the page says "hits" or gives no flat bonus, the notation, the controls, links, Back and Undo, explanations, sample throws and all that the page shows are only tested.
 
 ## The code
 
