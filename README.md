@@ -34,7 +34,7 @@ The address holds the whole setup, so **Copy link** sends it to the group. After
 
 A group's options come in any order, each once, and are written back as in `8d10ro1!2kh5>=7f1dbl`. `>7`, `f2` and `ro2` are refused, since other tools read them in two ways.
 
-A rule can have 3 groups of up to 20 dice, with up to 100 sides and 5 extra rolls, and a bonus from −99 to 99. All its dice together may show at most 600. Toward that, a counted group's dice, kept or not, count the most hits that they could score. That keeps the page quick, except where dozens of counted dice all earn several extra rolls: with sixty such dice in both rules and the opponent's roll, **Against a roll** takes about 4 seconds for d10s and 13 for d100s.
+A rule can have 3 groups of up to 20 dice, with up to 100 sides and 5 extra rolls, and a bonus from −99 to 99. All its dice together may show at most 600. Toward that, a counted group's dice, kept or not, count the most hits that they could score. That keeps the page quick, except where dozens of counted dice all earn several extra rolls: with sixty such dice in both rules and the opponent's roll, **Against a roll** takes 3 or 4 seconds for d10s, and 10 to 13 for d100s.
 
 ## The rules of the page
 
