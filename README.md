@@ -10,11 +10,15 @@ It's a web page with no server, written in Stet. Stet's pages are experimental, 
     stet prove          # proves the claims
     stet release        # writes the site to site/dist
 
+## A question for the owner
+
+- **Are "<1%" and ">99%" right for the chat?** Whole percents would give "0%" for a target that can be made, and "100%" for one that can be missed. The brief says that a possible result is never displayed as impossible, so just those figures are written as bounds.
+
 ## Using it
 
 Set the two rules with their controls, type them as dice notation, or pick one of the **Examples**. The top of the page gives the flat bonus that's nearest on average, and the tabs answer the rest.
 
-- **Against a target:** each rule's chance, the nearest flat bonus at that target, and the target that keeps the old difficulty. Click the chart to move the target.
+- **Against a target:** each rule's chance, the nearest flat bonus at that target, and the target that keeps the old difficulty. Click the chart to move the target. **Copy for chat** copies the odds at five targets as plain text.
 - **Against a roll:** the chances to win, draw and lose, under five rules for ties, and the nearest flat bonus.
 - **Find a target:** the target that comes closest to the chance you want.
 - **How it's built:** each step from one die to the whole rule.
@@ -54,9 +58,19 @@ A rule can have 3 groups of up to 20 dice, with up to 100 sides and 5 extra roll
 - A die scores the hits of its face and its extra rolls. Keeping goes by that score, and a die that isn't kept neither hits nor cancels.
 - A counted group is added or subtracted like any other, even beside a summed one, and so is the bonus.
 - Asking for a higher face never makes a group likelier to score at least any number of hits.
-- When a control makes the die smaller, the least hit comes down to the top face if it must. Cancelling faces come down to stay below the least hit.
+- When a control makes the die smaller, the least hit comes down to the top face if it must. Cancelling faces come down to stay below the least hit, also when its own control lowers it.
+- Switching a counted group back to a sum is refused if that would pass 600.
 - A rule counts hits if all its groups do. When both rules do, the headline and the chart say that their numbers are hits.
 - When one rule counts hits and the other has no counted group, the page gives no flat bonus, and says why. It still gives both averages, and the target that keeps the old difficulty. A rule that mixes counted and summed groups always gets a flat bonus.
+
+### Copying for the chat
+
+- The text is nine lines: the two rules, the rule for a tie, five targets such as "Target 16: old 50%, house 75%", and the link that **Copy link** would give.
+- It's for the setup that the page has when the button is pressed. If a field holds notation that's refused, that's the rule that the odds are still for.
+- The targets run from two below the page's to two above it, even past the chart's ends or the target's limit. The form is the same for hits.
+- Each figure is the exact chance of success to the nearest whole percent, and a half rounds up. But "0%" is only for a target that can't be made, and "100%" for one that can't be missed. Any other chance that would round to those is "<1%" or ">99%".
+- The page says that the text was copied. If the browser won't copy it, the page says so, and shows the text to copy by hand.
+- Copying changes no rule, target or answer, and leaves Back and Undo as they were.
 
 ## What's proved and what's tested
 
