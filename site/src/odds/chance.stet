@@ -65,6 +65,25 @@ pub fn Chance.percent(self) -> Text {
   "{hundredths / 100}.{hundredths / 10 % 10}{hundredths % 10}%"
 }
 
+// Writes the chance to a whole percent, as in "17%".
+pub fn Chance.whole_percent(self) -> Text {
+  claim (result == "0%") == @is_impossible()
+  claim (result == "100%") == @is_certain()
+
+  // The chance is rounded to the nearest percent, and a half rounds up.
+  spec nearest = (200 * @ways.value() + @out_of.value()) / (2 * @out_of.value())
+  claim if 0 < nearest < 100 { result == decimal(nearest) + "%" }
+  claim if nearest == 0 and not @is_impossible() { result == "<1%" }
+  claim if nearest == 100 and not @is_certain() { result == ">99%" }
+
+  if @is_impossible() { return "0%" }
+  if @is_certain() { return "100%" }
+  percents = @share_of(100)
+  if percents <= 0 { return "<1%" }
+  if percents >= 100 { return ">99%" }
+  "{percents}%"
+}
+
 // Writes the chance in lowest terms, as in "1/6".
 pub fn Chance.fraction(self) -> Text {
   claim (result == "0") == @is_impossible()
