@@ -6,7 +6,7 @@ import ./views/chart { Chart }
 import ./views/help { ExamplesMenu, NotationGuide }
 import ./views/questions { Questions }
 import ./views/rule_card { RuleCard }
-import ./views/sharing { CopyLink }
+import ./views/sharing { CopyByHand, CopyLink }
 import ./views/tray { Tray }
 import ./views/verdict { Verdict }
 
@@ -48,5 +48,6 @@ view Page() {
     </div>
     <Questions/>
   </main>
+  <CopyByHand/>
   <toasts.ToastList/>
 }

@@ -7,6 +7,7 @@ import ../setup { Side, max_target }
 import ../words
 import ./answers { Answer, EquivalentBonus, Meter }
 import ./controls { Choice, Stepper }
+import ./sharing { CopyForChat }
 
 const tie_rules: List<(Ties, Text)> = [(:win, "succeeds"), (:lose, "fails")]
 
@@ -24,6 +25,7 @@ pub view AgainstTarget() {
       />
     </div>
     <TargetTies/>
+    <CopyForChat/>
   </div>
   <div class="pair">
     for side in Side.all {
