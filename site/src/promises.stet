@@ -1,8 +1,10 @@
 // The rules in README.md, from end to end. Each starts from the dice that the host chose and the
 // plain list of ways to roll them, and ends at what the page is given to write or draw.
+import ./chat
 import ./odds/comparing
-import ./odds/contest
+import ./odds/contest { Ties }
 import ./odds/distribution
+import ./odds/rolls { Rolls }
 import ./plot { Frame, Reading }
 import ./rules/chances
 import ./rules/meaning
@@ -40,6 +42,57 @@ pub proof fn a_possible_result_never_looks_impossible(
   }
 
   if chances.of_rule(rule) returns odds { distribution.splits_the_rolls(odds, all, total) }
+}
+
+spec fn count_successes(all: Rolls, target: Int, ties: Ties) -> Int {
+  if ties is :win {
+    all.results.count(roll => roll >= target)
+  } else {
+    all.results.count(roll => roll > target)
+  }
+}
+
+pub proof fn the_chat_never_hides_a_success_or_a_miss(rule: Rule, target: Int, ties: Ties) {
+  spec all = meaning.of_pools(rule.pools, rule.bonus)
+  spec successes = count_successes(all, target, ties)
+
+  require ties is :win | :lose
+
+  claim if chances.of_rule(rule) returns odds {
+    if chat.figure(odds, target, ties) returns figure {
+      (figure == "0%") == (successes == 0) and (figure == "100%") == (successes == all.results.size)
+    }
+  }
+
+  if chances.of_rule(rule) returns odds {
+    distribution.splits_the_rolls(odds, all, target)
+    distribution.reaches_as_often(odds, all, target)
+  }
+}
+
+pub proof fn the_chat_gives_the_nearest_percent(rule: Rule, target: Int, ties: Ties, percent: Int) {
+  spec all = meaning.of_pools(rule.pools, rule.bonus)
+  spec successes = count_successes(all, target, ties)
+
+  require ties is :win | :lose and 0 < percent < 100
+
+  // The share that succeeds is from half a percent below this, to just short of half above it.
+  require (2 * percent - 1) * all.results.size
+    <= 200 * successes
+    < (2 * percent + 1) * all.results.size
+
+  claim if chances.of_rule(rule) returns odds {
+    if chat.figure(odds, target, ties) returns figure { figure == decimal(percent) + "%" }
+  }
+
+  if chances.of_rule(rule) returns odds {
+    distribution.splits_the_rolls(odds, all, target)
+    distribution.reaches_as_often(odds, all, target)
+    prove (200 * successes + all.results.size) / (2 * all.results.size) == percent
+    if contest.outcome(odds, target, ties) returns outcome {
+      prove outcome.win.ways.value() == successes and outcome.win.out_of.value() == all.results.size
+    }
+  }
 }
 
 pub proof fn a_higher_face_is_never_likelier(harder: Pool, easier: Pool, hits: Int) {
