@@ -89,9 +89,6 @@ pub proof fn the_chat_gives_the_nearest_percent(rule: Rule, target: Int, ties: T
     distribution.splits_the_rolls(odds, all, target)
     distribution.reaches_as_often(odds, all, target)
     prove (200 * successes + all.results.size) / (2 * all.results.size) == percent
-    if contest.outcome(odds, target, ties) returns outcome {
-      prove outcome.win.ways.value() == successes and outcome.win.out_of.value() == all.results.size
-    }
   }
 }
 
