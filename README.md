@@ -6,7 +6,7 @@ It's a web page with no server, written in Stet. Stet's pages are experimental, 
 
     stet run --watch    # serves it at http://127.0.0.1:8080, with Node 22.15 or later
     stet test           # runs the tests, some of them in Chromium
-    stet test --scripts # also checks the built site's pixels, with Python 3.10 or later
+    stet test --scripts # also checks the built site's pixels and copying, with Python 3.10 or later
     stet prove          # proves the claims
     stet release        # writes the site to site/dist
 
@@ -93,10 +93,12 @@ That the page draws this layout is only tested, as is its saying that what "Zoom
 
 **The suggested target is the closest.** It's proved that no whole number's chance comes closer to the wanted one, and that of two equally close targets the lower is suggested, though never one below the first that can't be missed. The flat bonus against a target or a roll is proved to be the closest too, and of those the nearest to 0. For the headline, it's proved that each average is that of every way to roll, that the gain is the house rule's less the old rule's, and that it's rounded and written correctly. Reading the wanted chance from its field, and the sentences around these figures, are only tested.
 
+**The chat's figures are the nearest whole percents.** It's proved, for any rule, target and rule for a tie, that the figure is the share of the ways to roll that succeed, to the nearest percent with a half rounded up, or else "<1%" or ">99%" where that would be 0 or 100. It's "0%" just when no roll succeeds, and "100%" just when every roll does. Which rules and targets the text gives figures for, its words and its link are only tested, as is that copying changes nothing. test/clipboard.py tries a browser that refuses the clipboard, and one that's slow to answer.
+
 The proofs are about calls that return. That they do is only tested, on generated rules and on the largest. The limits on a rule are checked whenever one is made. What a counted group counts toward them, when the page says "hits" or gives no flat bonus, the notation, the controls, links, Back and Undo, explanations, sample throws and all that the page shows are only tested.
 
 ## The code
 
-In site/src, odds/ has the exact arithmetic and most of the claims, and rules/ has the dice and their notation. Neither has any state, and each keeps its longer proofs in proofs/. promises.stet joins the claims up, from the dice to what's shown. session.stet has the page's state, and views/ draws it.
+In site/src, odds/ has the exact arithmetic and most of the claims, and rules/ has the dice and their notation. Neither has any state, and each keeps its longer proofs in proofs/. promises.stet joins the claims up, from the dice to what's shown. chat.stet writes the text for the chat. session.stet has the page's state, and views/ draws it.
 
-The page uses Stet's look, icons, tabs, menus, toasts and data table. Stet has no part for charts here, so the bars are plain elements. It leaves out tooltips, since those wait for the pointer to rest on one bar, and the line above the chart also follows a tap and the arrow keys. It leaves out extra/zoomable, which would enlarge the whole picture, where "Zoom in" has to stretch one axis and relabel it.
+The page uses Stet's look, icons, tabs, menus, toasts, dialog and data table. Stet has no part for charts here, so the bars are plain elements. It leaves out tooltips, since those wait for the pointer to rest on one bar, and the line above the chart also follows a tap and the arrow keys. It leaves out extra/zoomable, which would enlarge the whole picture, where "Zoom in" has to stretch one axis and relabel it. It leaves out extra/code_view for the text to copy by hand, which isn't code, and which a plain field can show already selected.
