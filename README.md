@@ -74,28 +74,41 @@ A rule can have 3 groups of up to 20 dice, with up to 100 sides and 5 extra roll
 
 ## What's proved and what's tested
 
-**Chances are exact fractions that add up to one.** It's proved that each result gets exactly its share of a plain list of every way that the rule's dice could fall, through rerolls, extra rolls, counting hits face by face, keeping, adding, subtracting and the bonus. The shares add up to exactly one, and so do those of a win, a draw and a loss. A written fraction is proved to equal its chance and to be in lowest terms, and a percentage to be the nearest hundredth, or else "<0.01%" or ">99.99%". So percentages may not add up to 100.
+The proofs cover the arithmetic, from a rule's dice to a written figure or the height of a bar. They don't cover the page around it. **That the page works from what you entered, and shows each answer in the right place and words, is only tested.**
 
-That list is a definition, in rules/meaning.stet and odds/rolls.stet. It takes "reroll every time" to leave the other faces equally likely. That it's what players mean is only tested: against a separate list for small pools, summed and counted, known answers, and 10,000 throws of large pools.
+### Proved
 
-**A possible result is never shown as impossible.** It's proved that a result which the dice can roll has a chance above zero, and that a chance is written as "0%" or "0" only if it's zero, and as "100%" or "1" only if it's one. Of the chart's layout, it's proved that:
+**Chances are exact fractions that add up to one.** Each result gets exactly its share of all the ways that the dice could fall, with rerolls, extra rolls, hits, kept dice, added and subtracted groups and the bonus. The shares add up to one, and so do those of a win, a draw and a loss. A fraction is written exactly, in lowest terms. A percentage is written to the nearest hundredth, so percentages may not add up to 100.
 
-- Its full range takes in every possible result, and both its ends are possible.
-- A possible result's bar is at least a hundredth of the chart's height, and a chance of zero has none. Above that sliver, a bar is to scale within a thousandth of that height, and a likelier result's is never shorter.
-- The top is high enough for every bar, to a thousandth of a percent. Unless it's 1%, the tallest bar is over half as high.
-- "Zoom in" leaves off a tail only if it comes up at most once in 2,000 rolls under each rule, and always if it's rarer than that.
+**A possible result is never written as impossible.** Any result that the dice can roll has a chance above zero. A chance is written as "0%" or "0" only if it's zero, and as "100%" or "1" only if it's one. Any other that would round that far is "<0.01%" or ">99.99%".
 
-That the page draws this layout is only tested, as is its saying that what "Zoom in" left off is still possible. Every bar is measured on charts of 60, 61 and 1,399 results, on a wide screen and a phone. On a chart of over 60 results the two rules' bars overlap, so each rule also has a stripe under all that it can roll. test/rarest_bars.py checks on seven charts that each bar changes the pixels where it stands and that each result shows in its own rule's color, in light and dark. On two, it checks that every bar, meter and key shows in high contrast and on paper. On a crowded chart several results can share a pixel, which can hide that one of them is impossible, so there it's the line above the chart and the table that tell them apart.
+**The chart has a bar for every possible result,** unless you zoom in.
 
-**Asking for a higher face never helps.** It's proved, of two counted groups that differ only in their least hit, that the one with the higher is never likelier to score at least any number of hits. That's the group's own score, before it's added or subtracted.
+- It runs from the lowest possible result to the highest.
+- A possible result's bar is at least a hundredth of the chart's height, and a chance of zero has no bar. Taller bars are to scale, within a thousandth of that height, and a likelier result's is never shorter.
+- The chart is tall enough for every bar, to a thousandth of a percent. The tallest bar fills over half of it, unless the scale stops at 1%.
+- **Zoom in** leaves off the results at one end only if, together, they come up at most once in 2,000 rolls under each rule. It always does if they're rarer than that.
 
-**Ties follow the chosen rule.** It's proved that ties go where the rule says, and that no rule takes an outright win from either side. Against a roll, it's proved that the outright wins, the ties and the losses are just the pairs of rolls in which the player's is higher, equal and lower. That the page passes on the rolls and the rule that were picked is only tested.
+**Asking for a higher face never gives a group more hits.** If only the least hit is raised, the group is never likelier to score at least any given number. That's the group's own score, so a rule that subtracts the group can gain.
 
-**The suggested target is the closest.** It's proved that no whole number's chance comes closer to the wanted one, and that of two equally close targets the lower is suggested, though never one below the first that can't be missed. The flat bonus against a target or a roll is proved to be the closest too, and of those the nearest to 0. For the headline, it's proved that each average is that of every way to roll, that the gain is the house rule's less the old rule's, and that it's rounded and written correctly. Reading the wanted chance from its field, and the sentences around these figures, are only tested.
+**Ties follow the chosen rule.** No rule for ties takes an outright win from either side. Against a roll, an outright win, a tie and an outright loss are just the cases in which the player's roll is higher, equal and lower.
 
-**The chat's figures are the nearest whole percents.** It's proved, for any rule, target and rule for a tie, that the figure is the share of the ways to roll that succeed, to the nearest percent with a half rounded up, or else "<1%" or ">99%" where that would be 0 or 100. It's "0%" just when no roll succeeds, and "100%" just when every roll does. Which rules and targets the text gives figures for, its words and its link are only tested, as is that copying changes nothing. test/clipboard.py tries a browser that refuses the clipboard, and one that's slow to answer.
+**The suggested target is the closest.** No whole number's chance comes closer to the wanted one. Of two that are equally close it's the lower, though never one below the first that can't be missed.
 
-The proofs are about calls that return. That they do is only tested, on generated rules and on the largest. The limits on a rule are checked whenever one is made. What a counted group counts toward them, when the page says "hits" or gives no flat bonus, the notation, the controls, links, Back and Undo, explanations, sample throws and all that the page shows are only tested.
+**So is the flat bonus.** Against a target or a roll, no other bonus brings the old rule closer to the house rule's chance to win. Of two that are equally close, it's the one nearer to 0. In the headline, the averages come from all the ways to roll, and the bonus is the whole number nearest to the house rule's average less the old rule's.
+
+**The chat's figures are the nearest whole percents,** with a half rounded up, for any rule, target and rule for a tie. A figure is "0%" just when no roll succeeds, and "100%" just when every roll does. Any other that would round that far is "<1%" or ">99%".
+
+### Only tested
+
+- **That the proofs mean by a rule what players do.** "All the ways that the dice could fall" is defined in rules/meaning.stet and odds/rolls.stet, and takes "reroll every time" to leave the other faces equally likely. The chances are compared with known answers, a separate list of the ways to roll small pools, and 10,000 throws of large ones.
+- **Reading and keeping your setup:** the notation, the controls, the wanted chance, links, Back and Undo. The limits on a rule are checked whenever one is made, but what counts toward 600 is only tested.
+- **The words:** the sentences around each figure, the explanations and sample throws, when the page says "hits" or gives no flat bonus, and its saying that what **Zoom in** left off is still possible.
+- **The rest of the chat's text:** which rules and targets it gives, its link, and that copying changes nothing. test/clipboard.py tries a browser that refuses the clipboard, and one that's slow to answer.
+- **That the bars can be seen.** They're measured on charts of 60, 61 and 1,399 results, on a wide screen and a phone. test/rarest_bars.py checks the pixels of seven charts in light and dark, and of two in high contrast and on paper.
+- **That an answer always comes.** The proofs don't rule out a calculation that crashes or never ends. That's tried on generated rules and on the largest.
+
+On a chart of over 60 results the two rules' bars overlap, so each rule also has a stripe under all that it can roll. Several results can then share a pixel, which can make an impossible one look possible. The line above the chart and **Every result** tell them apart.
 
 ## The code
 
