@@ -45,6 +45,51 @@ test "half-typed notation stays, and the card says which rule is still in use" {
   expect tab.count(css(".problem")) == 0
 }
 
+test "refused notation leaves the rule that she had, in the odds, the chat's text and its link" {
+  tab = open_tab("/")
+  tab.type("House rule notation", "7d100")
+  tab.press("tab")
+  expect tab.value("House rule notation") == "7d100"
+  expect tab.texts(css(".problem"))[0].ends_with("The odds are still for 4d6ro1kh3.")
+  expect tab.texts(css(".answer.house_rule strong")) == ["48.60%"]
+
+  tab.click("Copy for chat")
+  copied = tab.copied() else ""
+  expect copied.lines()[1] == "House rule: 4d6ro1kh3"
+  friend = open_tab("/?{copied.cut('?').1 else ""}", browser: "friend")
+  expect friend.value("House rule notation") == "4d6ro1kh3"
+}
+
+test "Escape and Enter take a refused rule back to the one that she entered with, or last confirmed" {
+  tab = open_tab("/")
+  chance = css(".answer.house_rule strong")
+  tab.type("House rule notation", "4d6")
+  expect tab.texts(chance) == ["55.63%"]
+  for key in ["d", "l", "1"] { tab.press(key) }
+  expect tab.value("House rule notation") == "4d6dl1" and tab.texts(chance) == ["55.63%"]
+  tab.press("escape")
+  expect tab.value("House rule notation") == "4d6ro1kh3" and tab.count(css(".problem")) == 0
+  expect tab.texts(chance) == ["48.60%"]
+
+  for text in ["2d8", "8d10>7"] {
+    tab.type("House rule notation", text)
+    tab.press("enter")
+  }
+
+  expect tab.texts(css(".problem"))[0].ends_with("The odds are still for 2d8.")
+  expect tab.value("House rule notation") == "8d10>7" and tab.texts(chance) == ["9.38%"]
+}
+
+test "an opponent that's refused is the earlier one again after a change of tabs" {
+  tab = open_tab("/")
+  tab.click("Against a roll")
+  tab.type("Opponent notation", "7d100")
+  tab.click("Against a target")
+  tab.click("Against a roll")
+  expect tab.value("Opponent notation") == "3d6" and tab.count(css(".problem")) == 0
+  expect tab.texts(css(".answer strong")) == ["45.36%", "72.16%"]
+}
+
 test "a control that would make the rule too large is put back" {
   tab = open_tab("/")
   tab.type("Old rule dice", "7")
