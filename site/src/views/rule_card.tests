@@ -1,4 +1,4 @@
-import test_tabs { css, open_tab }
+import test_tabs { BrowserTab, css, open_tab, wait }
 
 with test_tabs
 
@@ -158,4 +158,91 @@ test "a group that would be too large if it were added up goes on counting hits"
   tab.type("Old rule counts", "the sum of the faces")
   expect tab.value("Old rule counts") == "hits on 8 or more"
   expect tab.has_text(css(".problem"), "could show 1200, and this page stops at 600")
+}
+
+table Field  | label: Str            | part: Str {
+  old_rule   | "Old rule notation"   | "old"
+  house_rule | "House rule notation" | "house"
+  opponent   | "Opponent notation"   | "foe"
+}
+
+// Each refused text passes through the notation of another rule on its way.
+table Typed | text: Str  | is_refused: Bool {
+  plain     | "2d8"      | false
+  kept      | "3d4kh2"   | false
+  counted   | "5d6>=4"   | false
+  too_large | "7d100"    | true
+  unknown   | "4d6dl1"   | true
+  half_done | "1d6+1d4+" | true
+}
+
+type Stroke = write(Typed) | enter | escape
+type Strokes = List<Stroke> where it.size <= 4
+
+// With `other_question_unfocused`, the browser leaves the focus in the field as a tab is pressed.
+type Exit = tab_key | other_field | other_question | other_question_unfocused | reload | back
+
+data Visit { field: Field, strokes: Strokes, exit: Exit }
+type Visits = List<Visit> where 1 <= it.size <= 2
+
+fn address_of(rules: [Text]) -> Text {
+  parts = Field.all.map(field => "{field.part}={rules[Int(field)].replace(">=", "%3E%3D")}")
+  "/?{parts[0]}&{parts[1]}&target=14&tie=win&wanted=65.00&{parts[2]}&foe_tie=draw"
+}
+
+fn leave(tab: BrowserTab, exit: Exit) {
+  match exit {
+    :tab_key => tab.press("tab")
+    :other_field => tab.click("Old rule bonus")
+    :other_question => tab.click("Every result")
+    :other_question_unfocused => tab.fire_event("Every result", "click")
+    :reload => tab.reload()
+    :back => {
+      tab.back()
+      tab.forward()
+    }
+  }
+}
+
+fn figures(tab: BrowserTab) -> List<Text> {
+  tab.click("Against a roll")
+  tab.texts(css(".verdict, .answer"))
+}
+
+test "however she leaves a field, refused notation changes no rule, odds or link" (visits: Visits) {
+  set_time_limit(120s)
+  var rules: List<Text> = ["3d6", "3d6", "3d6"]
+
+  // This gives Back somewhere to go.
+  tab = open_tab("/")
+  tab.click("Copy the old rule")
+  for visit in visits {
+    (label, at) = (visit.field.label, Int(visit.field))
+    tab.click("Against a roll")
+    tab.press_in(label, "escape")
+    var accepted: Text? = none
+    for stroke in visit.strokes {
+      match stroke {
+        :write(typed) => {
+          tab.type(label, typed.text)
+          accepted = if typed.is_refused { none } else { Text(typed.text) }
+        }
+        :enter => {
+          tab.press("enter")
+          if accepted is some(text) { rules[at] = text }
+        }
+        :escape => tab.press("escape")
+      }
+    }
+
+    if accepted is some(text) { rules[at] = text }
+    wait(1s)
+    leave(tab, visit.exit)
+    wait(1s)
+    expect tab.address() == address_of(rules)
+    expect figures(tab) == figures(open_tab(address_of(rules), browser: "friend"))
+    for notice in tab.texts(css(".{visit.field.name} .problem")) {
+      expect notice.ends_with("The odds are still for {rules[at]}.")
+    }
+  }
 }
