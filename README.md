@@ -51,6 +51,11 @@ A rule can have 3 groups of up to 20 dice, with up to 100 sides and 5 extra roll
 - If the target is off the chart, either arrow key brings it to the nearer end.
 - An example replaces both rules, the target and the opponent. **Undo** puts back just what its button replaced.
 
+### Entering a setup
+
+- **Typing that ends in refused notation leaves the rule, its odds and its link as they were before that typing.** While the host types, the odds follow each notation that's accepted. If the text is refused when she leaves the field, or presses Enter or Escape, the rule goes back to what it was when she entered the field or last pressed Enter there, and the notice names it. The address has that rule for as long as the text is refused, so a reload finds it too.
+- Refused text stays for her to correct, except after Escape, or a change of tabs for the opponent.
+
 ### Counting hits
 
 - Any group can count hits, in either rule or the opponent's roll. The least hit is from 2 to the top face. `f` and `dbl` need `>=` in their group, and the faces that cancel are below the least hit. A result can be below zero.

@@ -30,8 +30,7 @@ view Page() {
           key={session.loads}
           class="card {side.name}"
           title={side.title}
-          rule={session.rule(side)}
-          on.edit={session.set_rule(side, value)}
+          roller={:player(side)}
         >
           if side is :house_rule {
             <button

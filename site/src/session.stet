@@ -7,20 +7,30 @@ import ./odds/contest { Ties }
 import ./odds/distribution { Distribution }
 import ./rules/chances
 import ./rules/rule { Rule, Scale }
-import ./setup { Parts, Percent, Setup, Side, Target }
+import ./setup { Parts, Percent, Roller, Setup, Side, Target }
 
 pub const damaged_link = "That link is damaged, so this is the usual example."
 
 pub var setup = setup_in_address()
+
+// While refused notation is being typed, the page goes on showing the last rule that it passed
+// through. That one is kept out of `setup`, so that no link, reload or Undo can bring it back.
+var preview: (Roller, Rule)? = none
+
+pub live shown_setup = if @preview is some((roller, passed)) {
+  @setup.with_rule(roller, passed)
+} else {
+  @setup
+}
 
 // The rules' cards are keyed by this, so that a new setup clears anything that's half typed in
 // them.
 pub var loads = 0
 
 // Each rule has a live value of its own, so that its chances are worked out only when it changes.
-live old_rule = @setup.old_rule
-live house_rule = @setup.house_rule
-live opponent = @setup.opponent
+live old_rule = @shown_setup.old_rule
+live house_rule = @shown_setup.house_rule
+live opponent = @shown_setup.opponent
 
 pub live old_odds = chances.of_rule(@old_rule)
 pub live house_odds = chances.of_rule(@house_rule)
@@ -62,23 +72,28 @@ pub fn odds(side: Side) -> Distribution {
   }
 }
 
-pub fn set_rule(side: Side, chosen: Rule) {
-  match side {
-    :old_rule => @setup.old_rule = chosen
-    :house_rule => @setup.house_rule = chosen
-  }
+pub fn set_rule(roller: Roller, chosen: Rule) {
+  @setup = @setup.with_rule(roller, chosen)
+  end_preview()
 }
+
+// Puts back an earlier rule, though the page shows the present one until the preview ends.
+pub fn take_back(roller: Roller, earlier: Rule) {
+  @preview = (roller, @shown_setup.rule(roller))
+  @setup = @setup.with_rule(roller, earlier)
+}
+
+pub fn end_preview() { @preview = none }
 
 pub fn set_target(target: Target) { @setup.target = target }
 pub fn set_target_ties(ties: Ties) { @setup.target_ties = ties }
 pub fn set_wanted(wanted: Percent) { @setup.wanted = wanted }
-pub fn set_opponent(chosen: Rule) { @setup.opponent = chosen }
 pub fn set_opposed_ties(ties: Ties) { @setup.opposed_ties = ties }
 
 pub fn copy_old_rule() {
   load(
     :house_rule,
-    Setup { house_rule: @old_rule },
+    Setup { house_rule: @setup.old_rule },
     "The house rule is now the same as the old one.",
   )
 }
@@ -104,5 +119,6 @@ fn step_to(chosen: Setup) {
 
 fn show(chosen: Setup) {
   @setup = chosen
+  end_preview()
   @loads += 1
 }

@@ -16,6 +16,9 @@ pub table Side | title: Str {
   house_rule   | "House rule"
 }
 
+// Whose rule a card edits.
+pub type Roller = player(Side) | opponent
+
 pub data Setup {
   old_rule: Rule = Rule { pools: [Pool { count: 3, sides: 6 }] },
   house_rule: Rule = Rule {
@@ -27,6 +30,22 @@ pub data Setup {
   opponent: Rule = Rule { pools: [Pool { count: 3, sides: 6 }] },
   opposed_ties: Ties = :draw,
 } where target_ties is :win | :lose
+
+pub fn Setup.rule(self, roller: Roller) -> Rule {
+  match roller {
+    :player(:old_rule) => @old_rule
+    :player(:house_rule) => @house_rule
+    :opponent => @opponent
+  }
+}
+
+pub fn Setup.with_rule(self, roller: Roller, rule: Rule) -> Setup {
+  match roller {
+    :player(:old_rule) => Setup { ..self, old_rule: rule }
+    :player(:house_rule) => Setup { ..self, house_rule: rule }
+    :opponent => Setup { ..self, opponent: rule }
+  }
+}
 
 // What one button replaces. The host's rules for ties, and the chance that she wants, always stay.
 pub type Parts = house_rule | rolls_and_target

@@ -22,13 +22,7 @@ pub view Opposed() {
 
   <div class="pair">
     <div class="stack">
-      <RuleCard
-        key={session.loads}
-        class="card opponent"
-        title="Opponent"
-        rule={session.setup.opponent}
-        on.edit={session.set_opponent(value)}
-      />
+      <RuleCard key={session.loads} class="card opponent" title="Opponent" roller={:opponent}/>
       <div class="settings">
         <div>
           "A tie"

@@ -32,14 +32,14 @@ test "half-typed notation stays, and the card says which rule is still in use" {
   tab.press("tab")
   expect tab.value("House rule notation") == "2d10 +"
   expect tab.texts(css(".problem"))
-    == ["That needs a number at the end. The odds are still for 2d10."]
+    == ["That needs a number at the end. The odds are still for 4d6ro1kh3."]
 
   if each(true, false) {
     tab.press_in("House rule notation", "escape")
-    expect tab.value("House rule notation") == "2d10"
+    expect tab.value("House rule notation") == "4d6ro1kh3"
   } else {
     tab.click("House rule bonus: one more")
-    expect tab.value("House rule notation") == "2d10 + 1"
+    expect tab.value("House rule notation") == "4d6ro1kh3 + 1"
   }
 
   expect tab.count(css(".problem")) == 0
@@ -88,6 +88,19 @@ test "an opponent that's refused is the earlier one again after a change of tabs
   tab.click("Against a roll")
   expect tab.value("Opponent notation") == "3d6" and tab.count(css(".problem")) == 0
   expect tab.texts(css(".answer strong")) == ["45.36%", "72.16%"]
+}
+
+// The card is a group of dice shorter once its rule has gone back.
+test "a click or a tap that leaves refused notation does its job, on the rule that she had" {
+  tab = open_tab("/")
+  tab.resize(375, 800)
+  is_tap = each(false, true)
+  for button in ["House rule bonus: one more", "Copy for chat"] {
+    tab.type("House rule notation", "1d6+7d100")
+    if is_tap { tab.tap(button) } else { tab.click(button) }
+  }
+
+  expect (tab.copied() else "").lines().get(1) == "House rule: 4d6ro1kh3 + 1"
 }
 
 test "a control that would make the rule too large is put back" {
@@ -193,8 +206,8 @@ fn address_of(rules: [Text]) -> Text {
 fn leave(tab: BrowserTab, exit: Exit) {
   match exit {
     :tab_key => tab.press("tab")
-    :other_field => tab.click("Old rule bonus")
-    :other_question => tab.click("Every result")
+    :other_field => tab.focus("Old rule bonus")
+    :other_question => tab.press_in("Every result", "enter")
     :other_question_unfocused => tab.fire_event("Every result", "click")
     :reload => tab.reload()
     :back => {
@@ -205,7 +218,7 @@ fn leave(tab: BrowserTab, exit: Exit) {
 }
 
 fn figures(tab: BrowserTab) -> List<Text> {
-  tab.click("Against a roll")
+  tab.press_in("Against a roll", "enter")
   tab.texts(css(".verdict, .answer"))
 }
 
@@ -215,10 +228,10 @@ test "however she leaves a field, refused notation changes no rule, odds or link
 
   // This gives Back somewhere to go.
   tab = open_tab("/")
-  tab.click("Copy the old rule")
+  tab.press_in("Copy the old rule", "enter")
   for visit in visits {
     (label, at) = (visit.field.label, Int(visit.field))
-    tab.click("Against a roll")
+    tab.press_in("Against a roll", "enter")
     tab.press_in(label, "escape")
     var accepted: Text? = none
     for stroke in visit.strokes {

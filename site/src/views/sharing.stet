@@ -33,6 +33,7 @@ pub view CopyForChat() {
 action copy_for_chat() {
   restart if running
 
+  session.end_preview()
   text = chat.write(session.setup, session.old_odds, session.house_odds, current_link())
   if await Clipboard.write(text) {
     toasts.show("Text copied for the chat.", kind: :success)
