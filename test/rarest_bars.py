@@ -15,7 +15,7 @@ import re
 import sys
 import zlib
 
-from support.browser import run_checks, set_screen, wait_for
+from support.browser import PICK_QUESTION, QUESTIONS, run_checks, set_screen, wait_for
 
 LEAST_DIFFERENCE = 24  # in red, green or blue, out of 255
 MOST_TINT = 24  # how far a rule's mark may be from the color of its key, in the same units
@@ -37,13 +37,6 @@ LAST_STEP = ".house_rule li:last-child .bars i"
 
 # Every bar and every part of a meter is an <i>. The keys say which color is which rule's.
 DRAWINGS = ["main i", ".key::before"]
-
-QUESTIONS = """() => [...document.querySelectorAll("[role=tab]")].map(tab => tab.textContent.trim())"""
-
-PICK_QUESTION = """async label => {
-  [...document.querySelectorAll("[role=tab]")].find(tab => tab.textContent.trim() == label).click()
-  await new Promise(requestAnimationFrame)
-}"""
 
 SCROLL_TO = """selector => document.querySelector(selector)
   .scrollIntoView({block: "center", behavior: "instant"})"""

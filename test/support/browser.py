@@ -13,6 +13,13 @@ import tempfile
 import threading
 import time
 
+QUESTIONS = """() => [...document.querySelectorAll("[role=tab]")].map(tab => tab.textContent.trim())"""
+
+PICK_QUESTION = """async label => {
+  [...document.querySelectorAll("[role=tab]")].find(tab => tab.textContent.trim() == label).click()
+  await new Promise(requestAnimationFrame)
+}"""
+
 
 class Tab:
     """One tab of Chromium, driven through its debugging pipe."""
