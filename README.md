@@ -6,7 +6,7 @@ It's a web page with no server, written in Stet. Stet's pages are experimental, 
 
     stet run --watch    # serves it at http://127.0.0.1:8080, with Node 22.15 or later
     stet test           # runs the tests, some of them in Chromium
-    stet test --scripts # also checks the built site's pixels and copying, with Python 3.10 or later
+    stet test --scripts # also checks the built site's pixels, layout and copying, with Python 3.10 or later
     stet prove          # proves the claims
     stet release        # writes the site to site/dist
 
@@ -55,6 +55,7 @@ A rule can have 3 groups of up to 20 dice, with up to 100 sides and 5 extra roll
 
 - **Typing that ends in refused notation leaves the rule, its odds and its link as they were before that typing.** While the host types, the odds follow each notation that's accepted. If the text is refused when she leaves the field, or presses Enter or Escape, the rule goes back to what it was when she entered the field or last pressed Enter there, and the notice names it. The address has that rule for as long as the text is refused, so a reload finds it too.
 - Refused text stays for her to correct, except after Escape, or a change of tabs for the opponent.
+- From 320 px up, every list in a card shows its whole choice, every control lies inside its card, and the page doesn't scroll sideways. Long notation scrolls within its field.
 
 ### Counting hits
 
@@ -111,6 +112,7 @@ The proofs cover the arithmetic, from a rule's dice to a written figure or the h
 - **The words:** the sentences around each figure, the explanations and sample throws, when the page says "hits" or gives no flat bonus, and its saying that what **Zoom in** left off is still possible.
 - **The rest of the chat's text:** which rules and targets it gives, its link, and that copying changes nothing. test/clipboard.py tries a browser that refuses the clipboard, and one that's slow to answer.
 - **That the bars can be seen.** They're measured on charts of 60, 61 and 1,399 results, on a wide screen and a phone. test/rarest_bars.py checks the pixels of seven charts in light and dark, and of two in high contrast and on paper.
+- **That the controls fit.** test/cards_fit.py measures them at widths from 320 to 1366 px, with a mouse and by touch, in the fonts of the machine that runs it.
 - **That an answer always comes.** The proofs don't rule out a calculation that crashes or never ends. That's tried on generated rules and on the largest.
 
 On a chart of over 60 results the two rules' bars overlap, so each rule also has a stripe under all that it can roll. Several results can then share a pixel, which can make an impossible one look possible. The line above the chart and **Every result** tell them apart.

@@ -55,18 +55,20 @@ main { display: grid; grid-template-columns: minmax(0, 1fr); gap: 1rem; padding:
 .overview { display: grid; gap: 0.75rem; padding-bottom: 0.6rem; }
 .rules { display: grid; gap: 1rem; grid-template-columns: repeat(auto-fit, minmax(min(20rem, 100%), 1fr)); }
 
-/* Rows of controls, each with a word before it. */
-.fields { display: grid; grid-template-columns: 3.9rem minmax(0, 1fr); gap: 0.35rem; align-items: center; }
-.fields > span { color: var(--muted-foreground); font-size: 0.85rem; white-space: nowrap; }
-.fields > div { display: flex; gap: 0.35rem; align-items: center; }
-.fields select { flex: 1; }
+/* Rows of controls, each with a word before it. No control is squeezed: those that don't fit beside
+   their word go below it, and wrap there if they must. */
+.fields, .fields > div { display: flex; flex-wrap: wrap; gap: 0.35rem; align-items: center; }
+.fields > span { width: 3.9rem; color: var(--muted-foreground); font-size: 0.85rem; white-space: nowrap; }
+.fields > :is(div, select) { flex: 1 1 calc(100% - 4.3rem); min-width: fit-content; }
+.fields > div > select { flex: 1; }
+.fields select { width: auto; min-width: fit-content; padding-inline: 0.45rem 1.6rem; }
 .pool + .pool, .pool + .pool + .fields { margin-top: 0.3rem; padding-top: 0.65rem; border-top: 1px solid var(--border); }
 
 .questions { padding-top: 0.6rem; }
 .questions [role="tablist"] { flex-wrap: wrap; row-gap: 0; }
 .questions [role="tabpanel"] { margin-top: 1rem; }
 .settings { display: flex; flex-wrap: wrap; gap: 0.6rem 1.75rem; }
-.settings > div { display: flex; align-items: center; gap: 0.6rem; white-space: nowrap; }
+.settings > div { display: flex; flex-wrap: wrap; align-items: center; gap: 0.6rem; white-space: nowrap; }
 .settings select { width: auto; }
 .pair { display: grid; gap: 1rem; grid-template-columns: repeat(auto-fit, minmax(min(18rem, 100%), 1fr)); }
 

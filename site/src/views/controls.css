@@ -1,5 +1,4 @@
 select, input, button { height: 1.9rem; min-height: 0; padding-block: 0; }
-select { min-width: 0; }
 
 .stepper { display: inline-flex; flex: none; }
 .stepper button { width: 2rem; padding: 0; border: 1px solid var(--input); }

@@ -1,7 +1,11 @@
 .wanted { flex: 1 1 18rem; }
 .wanted .input { flex: none; width: 6rem; padding-right: 0.6rem; }
-.wanted [type="range"] { flex: 1; min-width: 0; }
-.settings > .segmented { gap: 0; }
+.wanted [type="range"] { flex: 1; width: 4rem; }
+.settings > .segmented { gap: 0; max-width: 100%; }
+
+@media (max-width: 24rem) {
+  .segmented button { padding-inline: 0.4rem; }
+}
 
 ol { display: grid; grid-template-columns: repeat(3, 1fr); gap: 0.4rem; margin: 0; padding: 0; list-style: none; }
 li { display: grid; margin: 0; padding: 0.3rem; border-radius: var(--radius); color: var(--muted-foreground); text-align: center; }

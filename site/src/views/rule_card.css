@@ -1,4 +1,4 @@
-section { position: relative; display: grid; gap: 0.35rem; align-content: start; outline: none; }
+section { position: relative; display: grid; grid-template-columns: minmax(0, 1fr); gap: 0.35rem; align-content: start; outline: none; }
 section.card { padding: 0.8rem 1rem 1rem; border-top: 4px solid var(--side); }
 
 header { display: flex; min-height: 1.9rem; align-items: center; justify-content: space-between; }
