@@ -47,3 +47,29 @@ test "what isn't a chance is turned down" {
   expect tab.value("Wanted chance") == "65.00"
   expect tab.texts(css(".answer strong")) == ["Target 10", "Target 13"]
 }
+
+fn suggestions(tab: BrowserTab) -> List<Text> { tab.texts(css(".answer li[aria-current=true]")) }
+
+fn refusal(percent: Str) -> Text {
+  "A chance is from 0 to 100, with at most two decimals. The targets are still for {percent}%."
+}
+
+test "a wanted chance can have a percent sign, and a comma for its point" {
+  (typed, old_rule, house_rule) = each(
+    ("30%", "13 25.93%", "15 33.08%"),
+    ("30 %", "13 25.93%", "15 33.08%"),
+    ("33,3", "12 37.50%", "15 33.08%"),
+    ("12,5%", "15 9.26%", "17 8.76%"),
+  )
+  expect suggestions(wanting(typed)) == [old_rule, house_rule]
+}
+
+test "a refused chance says why, and which chance the targets are for, until another is picked" {
+  typed = each("33.333", "150", "30%%", "")
+  tab = wanting(typed)
+  expect tab.texts(css(".wanted .refusal")) == [refusal("65")]
+  expect tab.value("Wanted chance") == typed and not tab.screen().contains("isn't valid")
+  expect tab.texts(css(".answer strong")) == ["Target 10", "Target 13"]
+  tab.click("Fair")
+  expect not tab.screen().contains("still for") and tab.value("Wanted chance") == "65.00"
+}
