@@ -73,3 +73,82 @@ test "a refused chance says why, and which chance the targets are for, until ano
   tab.click("Fair")
   expect not tab.screen().contains("still for") and tab.value("Wanted chance") == "65.00"
 }
+
+type Flaw = third_decimal | over_100 | negative | two_signs | two_points | words | blank
+
+type Pick = field | slider | button
+
+data Entry { chance: Percent, has_comma: Bool, is_short: Bool, sign: u8 }
+
+fn shortest(chance: Percent) -> Text {
+  (whole, part) = (chance.units / 100, chance.units % 100)
+  if part == 0 { return "{whole}" }
+  if part % 10 == 0 { "{whole}.{part / 10}" } else { "{chance}" }
+}
+
+fn Entry.text(self, flaw: Flaw?) -> Text {
+  number = match flaw {
+    none => if @is_short { shortest(@chance) } else { "{@chance}" }
+    some(:third_decimal) => "{@chance}{@sign % 10}"
+    some(:over_100) => "{@chance + 100.01}"
+    some(:negative) => "-{@chance + 0.01}"
+    some(:two_signs) => "{@chance}%%"
+    some(:two_points) => "{@chance}.0"
+    some(:words) => "{@chance} or so"
+    some(:blank) => " "
+  }
+
+  signs: List<Text> = ["", "%", " %"]
+  number.replace(".", if @has_comma { "," } else { "." }) + signs[@sign % 3]
+}
+
+fn is_wanted(tab: BrowserTab, chance: Percent) -> Bool {
+  tab.press_in("Copy link", "enter")
+  (tab.copied() else "").contains("&wanted={chance}&")
+}
+
+test "a chance is taken in any fair spelling, and all else is explained until one is" (
+  first: Entry,
+  second: Entry,
+  flaw: Flaw?,
+  pick: Pick,
+) {
+  set_time_limit(120s)
+  tab = wanting(first.text(none))
+  expect is_wanted(tab, first.chance)
+
+  tab.type("Wanted chance", second.text(flaw))
+  tab.press("enter")
+  is_fair = flaw is none
+  expect is_wanted(tab, if is_fair { second.chance } else { first.chance })
+  expect tab.screen().contains(refusal(shortest(first.chance))) == not is_fair
+
+  // The slider says nothing unless it moves.
+  percent = if tab.value("Wanted chance, in whole percents") == "25" { 50 } else { 25 }
+  match pick {
+    :field => tab.type("Wanted chance", "{percent}")
+    :slider => tab.type("Wanted chance, in whole percents", "{percent}")
+    :button => tab.press_in(if percent == 50 { "Even" } else { "Hard" }, "enter")
+  }
+
+  tab.press("tab")
+  expect not tab.screen().contains("still for") and is_wanted(tab, Percent.units(percent * 100))
+  expect tab.value("Wanted chance").to_float() == F64(percent)
+}
+
+test "a chance can have a sign, an exponent, spaces round it, or another script's digits" {
+  (typed, chance): (Text, Percent) = each(
+    ("+.5", 0.5),
+    ("5.", 5),
+    ("030", 30),
+    ("−0", 0),
+    ("1.5e1", 15),
+    ("3333E-2", 33.33),
+    ("\u{a0}30\u{3000}", 30),
+    ("\u{200e}30\u{200f}", 30),
+    ("３０．５", 30.5),
+    ("٣٣٫٣", 33.3),
+    ("३०", 30),
+  )
+  expect is_wanted(wanting(typed), chance)
+}
