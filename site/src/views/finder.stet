@@ -1,6 +1,7 @@
 import ../odds/matching
 import ../session
 import ../setup { Percent, Side }
+import ../wanted
 import ../words
 import ./answers { Answer }
 import ./target { TargetTies, against }
@@ -14,7 +15,26 @@ table Difficulty | label: Str | chance: Percent {
 }
 
 pub view Finder() {
-  live wanted = session.setup.wanted
+  live chance = session.setup.wanted
+
+  // What's typed stays in the field, unless it's a chance that Back or Forward has since replaced.
+  var typed: Text? = none
+  live is_refused = @typed is some(text) and wanted.read(text) is none
+  live entry = if @typed is some(text) and (@is_refused or wanted.read(text) == @chance) {
+    text
+  } else {
+    "{@chance}"
+  }
+
+  fn enter(text: Str) {
+    @typed = Text(text)
+    if wanted.read(text) is some(accepted) { session.set_wanted(accepted) }
+  }
+
+  fn pick(picked: Percent) {
+    @typed = none
+    session.set_wanted(picked)
+  }
 
   <div class="settings">
     <div class="wanted">
@@ -23,26 +43,31 @@ pub view Finder() {
         <input
           inputmode="decimal"
           aria-label="Wanted chance"
-          value={@wanted}
-          on.change={session.set_wanted(value)}
+          aria-invalid={@is_refused}
+          aria-describedby="wanted-refusal"
+          value={@entry}
+          on.change={enter(value)}
         />
-        "%"
+        if not @entry.has('%') { "%" }
       </span>
       <input
         type="range"
         aria-label="Wanted chance, in whole percents"
         min="0"
         max="100"
-        value={@wanted.units / 100}
-        on.input={session.set_wanted(Percent.units(value * 100))}
+        value={@chance.units / 100}
+        on.input={pick(Percent.units(value * 100))}
       />
+      <p id="wanted-refusal" class="refusal" role="status">
+        if @is_refused {
+          "A chance is from 0 to 100, with at most two decimals. "
+          "The targets are still for {wanted.write(@chance)}."
+        }
+      </p>
     </div>
     <div class="segmented" role="group" aria-label="Difficulty">
       for difficulty in Difficulty.all {
-        <button
-          aria-pressed={difficulty.chance == @wanted}
-          on.click={session.set_wanted(difficulty.chance)}
-        >
+        <button aria-pressed={difficulty.chance == @chance} on.click={pick(difficulty.chance)}>
           {difficulty.label}
         </button>
       }

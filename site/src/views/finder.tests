@@ -43,8 +43,9 @@ test "a target that can't be made, or can't be missed, says so" {
 }
 
 test "what isn't a chance is turned down" {
-  tab = wanting(each("101", "-1", "often", ""))
-  expect tab.value("Wanted chance") == "65.00"
+  typed = each("101", "-1", "often", "")
+  tab = wanting(typed)
+  expect tab.value("Wanted chance") == typed
   expect tab.texts(css(".answer strong")) == ["Target 10", "Target 13"]
 }
 
@@ -72,6 +73,25 @@ test "a refused chance says why, and which chance the targets are for, until ano
   expect tab.texts(css(".answer strong")) == ["Target 10", "Target 13"]
   tab.click("Fair")
   expect not tab.screen().contains("still for") and tab.value("Wanted chance") == "65.00"
+}
+
+test "the refusal moves no button, so the click that brings it can't miss" {
+  tab = wanting("33.33")
+  tab.resize(each(320, 375, 768, 1366), 2000)
+  before = tab.bounding_box("Hard")
+  tab.type("Wanted chance", "150")
+  tab.press("enter")
+  expect tab.texts(css(".refusal")) == [refusal("33.33")] and tab.bounding_box("Hard") == before
+}
+
+test "Back replaces a chance that was typed" {
+  tab = wanting("30%")
+  tab.click("Copy the old rule")
+  tab.type("Wanted chance", "40%")
+  tab.press("enter")
+  expect tab.value("Wanted chance") == "40%"
+  tab.back()
+  expect tab.value("Wanted chance") == "30.00"
 }
 
 type Flaw = third_decimal | over_100 | negative | two_signs | two_points | words | blank
