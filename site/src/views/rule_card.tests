@@ -111,6 +111,19 @@ test "a control that would make the rule too large is put back" {
   expect tab.has_text(css(".problem"), "could show 700, and this page stops at 600")
 }
 
+test "a click closes a notice, and brings back the title and the button that it hid" {
+  tab = open_tab("/")
+  tab.type("House rule notation", "7d6")
+  tab.type("House rule sides", "d100")
+  expect not tab.is_visible("Copy the old rule")
+  tab.click(css(".problem"))
+  expect tab.count(css(".problem")) == 0 and tab.value("House rule notation") == "7d6"
+  expect tab.texts(css(".answer.house_rule strong")) == ["99.39%"]
+  expect tab.texts(css(".card.house_rule h2")) == ["House rule"]
+  tab.click("Copy the old rule")
+  expect tab.value("House rule notation") == "3d6"
+}
+
 test "groups of dice can be added up to the limit, subtracted and removed" {
   tab = open_tab("/")
   tab.click("More dice for Old rule")
