@@ -1,4 +1,4 @@
-import test_tabs { BrowserTab, css, open_tab, wait }
+import test_tabs { BoundingBox, BrowserTab, css, open_tab, wait }
 
 with test_tabs
 
@@ -271,4 +271,46 @@ test "however she leaves a field, refused notation changes no rule, odds or link
       expect notice.ends_with("The odds are still for {rules[at]}.")
     }
   }
+}
+
+type Cause = still_typing | typed_and_left | control
+
+fn bring_notice(tab: BrowserTab, field: Field, cause: Cause) {
+  match cause {
+    :still_typing | :typed_and_left => tab.type(field.label, "7d6+1x")
+    :control => tab.type(field.label.replace("notation", "sides"), "d100")
+  }
+
+  if cause is :typed_and_left { tab.press("tab") }
+}
+
+fn places(tab: BrowserTab, field: Field) -> List<BoundingBox> {
+  tab.bounding_boxes(css(".card.{field.name} :is(input, select, .fields button)"))
+}
+
+test "a click or a tap on any card's notice does what Escape does, and moves no control" {
+  set_time_limit(120s)
+  (field, cause) = (Field.all[each(0..3)], Cause.all[each(0..3)])
+  notice = css(".{field.name} .problem")
+  address = address_of(["7d6", "7d6", "7d6"])
+  tab = open_tab(address)
+  tab.resize(1280, 1400)
+  var outcomes = List<List<Text>>()
+  for way in ["escape", "click", "tap"] {
+    tab.click("Against a roll")
+    before = places(tab, field)
+    bring_notice(tab, field, cause)
+    expect tab.count(notice) == 1 and places(tab, field) == before
+    match way {
+      "escape" => tab.press_in(field.label, "escape")
+      "click" => tab.click(notice)
+      else => tab.tap(notice)
+    }
+
+    wait(1s)
+    expect tab.count(notice) == 0 and places(tab, field) == before
+    outcomes.push([tab.address(), tab.value(field.label)] + tab.texts(css(".card header, .answer")))
+  }
+
+  expect outcomes[0][..2] == [address, "7d6"] and outcomes.all(outcome => outcome == outcomes[0])
 }
