@@ -55,6 +55,7 @@ A rule can have 3 groups of up to 20 dice, with up to 100 sides and 5 extra roll
 
 - **Typing that ends in refused notation leaves the rule, its odds and its link as they were before that typing.** While the host types, the odds follow each notation that's accepted. If the text is refused when she leaves the field, or presses Enter or Escape, the rule goes back to what it was when she entered the field or last pressed Enter there, and the notice names it. The address has that rule for as long as the text is refused, so a reload finds it too.
 - Refused text stays for her to correct, except after Escape, or a change of tabs for the opponent.
+- A click or a tap closes a card's notice, and does what Escape does in its notation field. No control moves just because a notice comes or goes.
 - A wanted chance is from 0 to 100, with at most two decimals, after a point or a comma. It can end in one percent sign, with or without a space, and have any script's digits. Other text stays in the field, and the page says what's allowed and which chance the targets are still for, until the field, the slider or a difficulty gives another.
 - From 320 px up, every list in a card shows its whole choice, every control lies inside its card, and the page doesn't scroll sideways. Long notation scrolls within its field.
 

@@ -17,6 +17,10 @@ h2 { margin: 0; color: var(--side); font-size: 1.2rem; }
   position: absolute;
   grid-row: 1 / 2;
   inset: auto 0.5rem 0;
+  display: flex;
+  align-items: center;
+  justify-content: space-between;
+  gap: 0.3rem;
   margin: 0;
   padding: 0.3rem 0.5rem;
   border: 1px solid var(--destructive);
@@ -24,6 +28,11 @@ h2 { margin: 0; color: var(--side); font-size: 1.2rem; }
   background: color-mix(in srgb, var(--destructive) 10%, var(--card));
   font-size: 0.8rem;
   line-height: 1.25;
+  overflow-wrap: anywhere;
 }
+
+/* A press anywhere on the notice is a press of its button. */
+.problem button { display: flex; flex: none; width: auto; min-height: 0; }
+.problem button::after { content: ""; position: absolute; inset: 0; }
 
 section:has(.problem) header { visibility: hidden; }

@@ -75,6 +75,14 @@ pub view RuleCard(title: Str, roller: Roller, children: view(), ...section) {
 
   <section aria-label={title} tabindex="-1" ...>
     <header><h2>{title}</h2> children()</header>
+    if @problem is some(problem) {
+      <p class="problem" role="status">
+        "{problem} The odds are still for {notation.write(@rule)}."
+        <button class="plain" aria-label="Close the notice for {title}" on.click={drop_draft()}>
+          <Icon name={icons.x}/>
+        </button>
+      </p>
+    }
     <input
       class="notation"
       aria-label="{title} notation"
@@ -88,11 +96,6 @@ pub view RuleCard(title: Str, roller: Roller, children: view(), ...section) {
       on.keydown.enter={confirm()}
       on.keydown.escape={drop_draft()}
     />
-    if @problem is some(problem) {
-      <p class="problem" role="status">
-        "{problem} The odds are still for {notation.write(@rule)}."
-      </p>
-    }
     for at, pool in @rule.pools key at {
       <PoolFields
         name={if @rule.pools.size == 1 { "{title}" } else { "{title} group {at + 1}" }}
