@@ -95,6 +95,8 @@ pub view RuleCard(title: Str, roller: Roller, children: view(), ...section) {
       on.blur={leave_field()}
       on.keydown.enter={confirm()}
       on.keydown.escape={drop_draft()}
+      // By the blur, Tab may have picked a control that only the preview has.
+      on.keydown.tab={session.end_preview()}
     />
     for at, pool in @rule.pools key at {
       <PoolFields

@@ -103,6 +103,13 @@ test "a click or a tap that leaves refused notation does its job, on the rule th
   expect (tab.copied() else "").lines().get(1) == "House rule: 4d6ro1kh3 + 1"
 }
 
+test "Tab goes from refused notation to the first control of the rule that comes back" {
+  tab = open_tab("/")
+  tab.type("House rule notation", "1d6+7d100")
+  tab.press("tab")
+  expect tab.is_focused("House rule dice")
+}
+
 test "a control that would make the rule too large is put back" {
   tab = open_tab("/")
   tab.type("Old rule dice", "7")
