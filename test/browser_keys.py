@@ -3,37 +3,76 @@
 
 A page test can't tell whether a key was cancelled.
 """
+import itertools
 import sys
 
-from support.browser import run_checks, wait_for
+from support.browser import PICK_QUESTION, QUESTIONS, run_checks, wait_for
 
 SETUP = "?old=3d6&house=4d6ro1kh3&target=14&tie=win&wanted=65.00&foe=3d6&foe_tie=draw"
 
 # The event is made in the page, so that a key that's left alone doesn't really go back.
-IS_CANCELLED = """async (selector, key, held) => {
-  const element = document.querySelector(selector)
-  const flags = Object.fromEntries(held.map(name => [`${name}Key`, true]))
-  const event = new KeyboardEvent("keydown", {key, code: key, bubbles: true, cancelable: true, ...flags})
-  element.focus()
-  element.dispatchEvent(event)
-  await new Promise(requestAnimationFrame)
-  return event.defaultPrevented
+# `press` returns whether it was cancelled.
+DEFINE_PRESS = """() => {
+  window.press = async (element, key, held) => {
+    const flags = Object.fromEntries(held.map(name => [`${name}Key`, true]))
+    const event = new KeyboardEvent("keydown", {key, bubbles: true, cancelable: true, ...flags})
+    element.focus()
+    element.dispatchEvent(event)
+    await scheduler.yield()
+    return event.defaultPrevented
+  }
 }"""
+
+PRESS_CHART = """(key, held) => press(document.querySelector(".plot"), key, held)"""
 
 TARGET = """() => Number(document.querySelector(".plot").ariaValueNow)"""
 
+# Presses each arrow, with each set of held keys, on all that can have the focus.
+TAKEN_KEYS = """async helds => {
+  const taken = [], shown = () => document.querySelector("main").textContent
+  for (const element of document.querySelectorAll("button, input, select, [tabindex]")) {
+    const name = element.ariaLabel ?? element.textContent.trim().slice(0, 30), before = shown()
 
-def chart(tab, site):
+    // Stet's menu opens on Up or Down whatever is held, as a list does on Alt+Down.
+    const upAndDown = name == "Examples" ? [] : ["ArrowUp", "ArrowDown"]
+    for (const held of helds) {
+      for (const key of ["ArrowLeft", "ArrowRight", ...upAndDown]) {
+        if (await press(element, key, held)) taken.push(`${name} cancels ${held.join("+")}+${key}`)
+        if (shown() != before) return [...taken, `${name} acts on ${held.join("+")}+${key}`]
+      }
+    }
+  }
+
+  return taken
+}"""
+
+
+def open_page(tab, site):
     tab.call("Page.navigate", url=site + SETUP)
     wait_for(tab, SETUP, ".bar")
+    tab.run(DEFINE_PRESS)
+
+
+def chart(tab, site):
+    open_page(tab, site)
     for held, key in [("alt", "Left"), ("alt", "Right"), ("ctrl", "Left"), ("meta", "Left")]:
-        if tab.run(IS_CANCELLED, ".plot", f"Arrow{key}", [held]):
+        if tab.run(PRESS_CHART, f"Arrow{key}", [held]):
             yield f"the chart cancels {held}+{key}"
         if (target := tab.run(TARGET)) != 14:
             yield f"after {held}+{key}, the target is {target}"
 
-    if not tab.run(IS_CANCELLED, ".plot", "ArrowLeft", []) or tab.run(TARGET) != 13:
+    if not tab.run(PRESS_CHART, "ArrowLeft", []) or tab.run(TARGET) != 13:
         yield "Left alone doesn't make the target 13"
 
 
-sys.exit(run_checks(chart))
+def whole_page(tab, site):
+    names = ["alt", "ctrl", "meta", "shift"]
+    helds = [held for size in [1, 2] for held in itertools.combinations(names, size)]
+    helds.remove(("shift",))
+    open_page(tab, site)
+    for question in tab.run(QUESTIONS):
+        tab.run(PICK_QUESTION, question)
+        yield from (f"under {question}, {fault}" for fault in tab.run(TAKEN_KEYS, helds))
+
+
+sys.exit(run_checks(chart, whole_page))
