@@ -48,7 +48,7 @@ A rule can have 3 groups of up to 20 dice, with up to 100 sides and 5 extra roll
 - The flat bonus against a roll matches the chance to win, and not the draws.
 - If ties are rolled again but the two rolls always tie, that's a draw.
 - The opponent's roll is the same under both rules.
-- If the target is off the chart, either arrow key brings it to the nearer end.
+- If the target is off the chart, either arrow key brings it to the nearer end. With Alt, Ctrl or Command held, the chart leaves an arrow key to the browser.
 - An example replaces both rules, the target and the opponent. **Undo** puts back just what its button replaced.
 
 ### Entering a setup

@@ -13,7 +13,10 @@ pub view Chart() {
   live middle = @whole.zoomed_in(session.old_odds, session.house_odds)
   live frame = if @is_zoomed { @middle } else { @whole }
 
-  fn move_target(step: Int) {
+  fn move_target(press: KeyEvent, step: Int) {
+    // These are the browser's, as Alt+Left is for Back.
+    if press.alt or press.ctrl or press.meta { return }
+    press.prevent_default()
     @pointed_at = none
     session.set_target((session.setup.target + step).clamp(@frame.first, @frame.last))
   }
@@ -44,8 +47,8 @@ pub view Chart() {
       aria-valuenow={session.setup.target}
       aria-valuemin={@frame.first}
       aria-valuemax={@frame.last}
-      on.keydown.left.prevent={move_target(-1)}
-      on.keydown.right.prevent={move_target(1)}
+      on.keydown.left={move_target(event, -1)}
+      on.keydown.right={move_target(event, 1)}
       on.pointerleave={@pointed_at = none}
     >
       <div class="grid">
