@@ -6,13 +6,9 @@ It's a web page with no server, written in Stet. Stet's pages are experimental, 
 
     stet run --watch    # serves it at http://127.0.0.1:8080, with Node 22.15 or later
     stet test           # runs the tests, some of them in Chromium
-    stet test --scripts # also checks the built site's pixels, layout and copying, with Python 3.10 or later
+    stet test --scripts # also checks the built site's pixels, layout, keys and copying, with Python 3.10 or later
     stet prove          # proves the claims
     stet release        # writes the site to site/dist
-
-## A question for the owner
-
-- **Are "<1%" and ">99%" right for the chat?** Whole percents would give "0%" for a target that can be made, and "100%" for one that can be missed. The brief says that a possible result is never displayed as impossible, so just those figures are written as bounds.
 
 ## Using it
 
@@ -110,7 +106,7 @@ The proofs cover the arithmetic, from a rule's dice to a written figure or the h
 ### Only tested
 
 - **That the proofs mean by a rule what players do.** "All the ways that the dice could fall" is defined in rules/meaning.stet and odds/rolls.stet, and takes "reroll every time" to leave the other faces equally likely. The chances are compared with known answers, a separate list of the ways to roll small pools, and 10,000 throws of large ones.
-- **Reading and keeping your setup:** the notation, the controls, the wanted chance, links, Back and Undo. The limits on a rule are checked whenever one is made, but what counts toward 600 is only tested.
+- **Reading and keeping your setup:** the notation, the controls, the wanted chance, links, Back and Undo. That refused notation changes no rule is tried on generated typing, in each card and with six ways of leaving the field. test/browser_keys.py checks which arrow keys the page leaves to the browser. The limits on a rule are checked whenever one is made, but what counts toward 600 is only tested.
 - **The words:** the sentences around each figure, the explanations and sample throws, when the page says "hits" or gives no flat bonus, and its saying that what **Zoom in** left off is still possible.
 - **The rest of the chat's text:** which rules and targets it gives, its link, and that copying changes nothing. test/clipboard.py tries a browser that refuses the clipboard, and one that's slow to answer.
 - **That the bars can be seen.** They're measured on charts of 60, 61 and 1,399 results, on a wide screen and a phone. test/rarest_bars.py checks the pixels of seven charts in light and dark, and of two in high contrast and on paper.
@@ -121,6 +117,6 @@ On a chart of over 60 results the two rules' bars overlap, so each rule also has
 
 ## The code
 
-In site/src, odds/ has the exact arithmetic and most of the claims, and rules/ has the dice and their notation. Neither has any state, and each keeps its longer proofs in proofs/. promises.stet joins the claims up, from the dice to what's shown. chat.stet writes the text for the chat. session.stet has the page's state, and views/ draws it.
+In site/src, odds/ has the exact arithmetic and most of the claims, and rules/ has the dice and their notation. Neither has any state, and each keeps its longer proofs in proofs/. promises.stet joins the claims up, from the dice to what's shown. chat.stet writes the text for the chat, and wanted.stet reads a typed chance. session.stet has the page's state, and views/ draws it.
 
 The page uses Stet's look, icons, tabs, menus, toasts, dialog and data table. Stet has no part for charts here, so the bars are plain elements. It leaves out tooltips, since those wait for the pointer to rest on one bar, and the line above the chart also follows a tap and the arrow keys. It leaves out extra/zoomable, which would enlarge the whole picture, where "Zoom in" has to stretch one axis and relabel it. It leaves out extra/code_view for the text to copy by hand, which isn't code, and which a plain field can show already selected.
