@@ -1,4 +1,5 @@
 import test_tabs { css, open_tab }
+import ./helpers { address, most_hits }
 
 with test_tabs
 
@@ -33,7 +34,14 @@ const tab_labels: List<Text> = [
 test "the largest rules fit a phone, under every question" {
   set_time_limit(120s)
   tab = open_tab(
-    "/?old=-6d100-99&house=20d6ro1!4kh19%2B99&target=669&tie=win&wanted=50&foe=12d50&foe_tie=reroll"
+    address(
+      old_rule: "-6d100-99",
+      house_rule: "20d6ro1!4kh19+99",
+      target: 669,
+      wanted: "50",
+      foe: "12d50",
+      foe_tie: "reroll",
+    )
   )
   tab.resize(360, 800)
   for question in tab_labels {
@@ -46,9 +54,15 @@ test "the largest rules fit a phone, under every question" {
 
 test "the most hits that a rule can score fit a phone, under every question" {
   set_time_limit(120s)
-  most = "20d10!5>=8f1dbl%2B20d10!5>=8dbl%2B20d10!5>=8f1%2B99"
   tab = open_tab(
-    "/?old=-20d100ro1!5>=2f1&house={most}&target=699&tie=win&wanted=50&foe=8d10>=7&foe_tie=reroll"
+    address(
+      old_rule: "-20d100ro1!5>=2f1",
+      house_rule: most_hits,
+      target: 699,
+      wanted: "50",
+      foe: "8d10>=7",
+      foe_tie: "reroll",
+    )
   )
   tab.resize(360, 800)
   for question in tab_labels {

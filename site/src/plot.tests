@@ -1,6 +1,5 @@
 import big { Nat }
-
-fn die(sides: u8) -> Distribution { Distribution.fair_die(sides) }
+import ./odds/helpers { die }
 
 test "the frame takes in both rules, and ends at a round percentage" {
   frame = Frame.around(die(6).shifted(-3), die(20), :exactly)

@@ -1,6 +1,5 @@
+import ./helpers { die }
 import ./keeping
-
-fn die(sides: u8) -> Distribution { Distribution.fair_die(sides) }
 
 expect Average(die(6)).to_two_places() == "3.50"
 expect Average(die(6).shifted(-4)).to_two_places() == "−0.50"

@@ -1,4 +1,4 @@
-fn die(sides: u8) -> Distribution { Distribution.fair_die(sides) }
+import ./helpers { die }
 
 fn chances(odds: Distribution, mark: Int, ties: Ties) -> Text {
   found = outcome(odds, mark, ties)

@@ -1,6 +1,4 @@
-import ./helpers { listed }
-
-fn die(sides: u8) -> Distribution { Distribution.fair_die(sides) }
+import ./helpers { die, listed }
 
 expect listed(die(2).shifted(-3)) == "-2: 1/2, -1: 1/2"
 expect listed(die(2).plus(die(3))) == "2: 1/6, 3: 1/3, 4: 1/3, 5: 1/6"

@@ -1,6 +1,4 @@
-import ./helpers { listed }
-
-fn die(sides: u8) -> Distribution { Distribution.fair_die(sides) }
+import ./helpers { die, listed }
 
 expect listed(highest(die(4), 2, 1)) == "1: 1/16, 2: 3/16, 3: 5/16, 4: 7/16"
 expect listed(lowest(die(4), 2, 1)) == "1: 7/16, 2: 5/16, 3: 3/16, 4: 1/16"

@@ -1,6 +1,6 @@
+import ./helpers { die }
 import ./keeping
 
-fn die(sides: u8) -> Distribution { Distribution.fair_die(sides) }
 fn percent(number: u32) -> Chance { Chance.ratio(number, 100) }
 
 expect target(die(20), :win, percent(65)) == 8

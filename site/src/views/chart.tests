@@ -1,4 +1,5 @@
 import test_tabs { BrowserTab, css, open_tab }
+import ../helpers { address }
 
 with test_tabs
 
@@ -35,13 +36,11 @@ test "a one-in-a-million result still has a bar that can be seen" {
 test "every possible result's bar is large enough to see and is inside the chart, on any screen" {
   set_time_limit(120s)
   (old_rule, old_results, house_rule, house_results, is_dense) = each(
-    ("20d3", 41, "20d2kh1%2B3d20-3", 59, false),
+    ("20d3", 41, "20d2kh1+3d20-3", 59, false),
     ("20d4", 61, "20d3", 41, true),
-    ("-6d100-99", 595, "6d100%2B99", 595, true),
+    ("-6d100-99", 595, "6d100+99", 595, true),
   )
-  tab = open_tab(
-    "/?old={old_rule}&house={house_rule}&target=40&tie=win&wanted=50&foe=d6&foe_tie=coin"
-  )
+  tab = open_tab(address(old_rule: old_rule, house_rule: house_rule, target: 40))
   tab.set_reduced_motion(true)
   expect tab.count(css(".plot.dense")) == if is_dense { 1 } else { 0 }
   for (width, height) in [(1280, 800), (320, 568)] {
@@ -59,7 +58,7 @@ test "every possible result's bar is large enough to see and is inside the chart
 }
 
 test "on a crowded chart, each rule's stripe marks just what it can roll, under either reading" {
-  tab = open_tab("/?old=1d40!1&house=20d3&target=40&tie=win&wanted=50&foe=d6&foe_tie=coin")
+  tab = open_tab(address(old_rule: "1d40!1", house_rule: "20d3", target: 40))
   tab.click(each("Exactly", "At least"))
   expect tab.has_text(css(".hint"), "The two stripes mark all that each rule can roll.")
   for total in 1..=80 {
@@ -91,7 +90,7 @@ test "zooming in leaves off the far tails, and says that they're still possible"
 }
 
 test "zooming in keeps the figures for a target that it leaves off, and zooming out brings it back" {
-  tab = open_tab("/?old=5d6&house=1d6!5%2B9&target=45&tie=win&wanted=50&foe=d6&foe_tie=coin")
+  tab = open_tab(address(old_rule: "5d6", house_rule: "1d6!5+9", target: 45))
   tab.click("Zoom in")
   expect tab.count(css("[data-total='45']")) == 0
   expect tab.texts(css(".readout span")) == ["Exactly 45", "Old rule 0%", "House rule <0.01%"]
@@ -101,7 +100,7 @@ test "zooming in keeps the figures for a target that it leaves off, and zooming 
 }
 
 test "the chart says that its numbers are hits only when both rules count them" {
-  tab = open_tab("/?old=2d10>=6f1&house=20d10!5>=8&target=1&tie=win&wanted=50&foe=d6&foe_tie=coin")
+  tab = open_tab(address(old_rule: "2d10>=6f1", house_rule: "20d10!5>=8", target: 1))
   expect tab.texts(css(".unit")) == ["Hits"] and tab.count(css(".column")) == 123
   expect tab.texts(css(".readout span"))[..2] == ["Exactly 1 hit", "Old rule 40.00%"]
   tab.hover(css("[data-total='120']"))

@@ -42,13 +42,6 @@ test "a target that can't be made, or can't be missed, says so" {
   expect tab.texts(css(".answer.house_rule p")) == ["That's the closest, and no roll can miss it."]
 }
 
-test "what isn't a chance is turned down" {
-  typed = each("101", "-1", "often", "")
-  tab = wanting(typed)
-  expect tab.value("Wanted chance") == typed
-  expect tab.texts(css(".answer strong")) == ["Target 10", "Target 13"]
-}
-
 fn suggestions(tab: BrowserTab) -> List<Text> { tab.texts(css(".answer li[aria-current=true]")) }
 
 fn refusal(percent: Str) -> Text {
@@ -66,7 +59,7 @@ test "a wanted chance can have a percent sign, and a comma for its point" {
 }
 
 test "a refused chance says why, and which chance the targets are for, until another is picked" {
-  typed = each("33.333", "150", "30%%", "")
+  typed = each("33.333", "150", "101", "-1", "30%%", "often", "")
   tab = wanting(typed)
   expect tab.texts(css(".wanted .refusal")) == [refusal("65")]
   expect tab.value("Wanted chance") == typed and not tab.screen().contains("isn't valid")

@@ -1,4 +1,5 @@
 import test_tabs { css, open_tab, role, wait }
+import ../helpers { address }
 import ../rules/notation
 
 with test_tabs
@@ -15,11 +16,18 @@ test "an example replaces both rules and the target, and Undo brings back the ho
 }
 
 test "an example keeps the host's rules for ties, and the chance that she wants" {
-  tab = open_tab("/?old=1d4&house=1d6&target=3&tie=lose&wanted=20&foe=1d8&foe_tie=coin")
+  tab = open_tab(address(tie: "lose", wanted: "20", foe_tie: "coin"))
   tab.click("Examples")
   tab.click("A bell curve for the d20")
-  expect tab.address()
-    == "/?old=1d20&house=3d6&target=15&tie=lose&wanted=20.00&foe=1d20&foe_tie=coin"
+  expect tab.address() == address(
+    old_rule: "1d20",
+    house_rule: "3d6",
+    target: 15,
+    tie: "lose",
+    wanted: "20.00",
+    foe: "1d20",
+    foe_tie: "coin",
+  )
 }
 
 test "once Undo has gone, Back still returns from an example to the host's own rule" {

@@ -1,4 +1,5 @@
 import test_tabs { css, open_tab }
+import ../helpers { address }
 
 with test_tabs
 
@@ -8,7 +9,7 @@ test "wherever a target is suggested, one that can't be made says so, and shows 
   (ties, hardest) = each(("win", top), ("lose", top - 1))
   (target, wanted) = each((3, "100"), (11, "50"), (15, "9"), (16, "5"), (18, "0.4"), (19, "0"))
   tab = open_tab(
-    "/?old=3d6&house={house_rule}&target={target}&tie={ties}&wanted={wanted}&foe=d6&foe_tie=coin"
+    address(old_rule: "3d6", house_rule: house_rule, target: target, tie: ties, wanted: wanted)
   )
   (question, answer, figure) = each(
     ("Against a target", ".same-difficulty", "b"),
@@ -25,13 +26,19 @@ test "wherever a target is suggested, one that can't be made says so, and shows 
 
 test "a flat bonus is given everywhere, unless one rule counts hits and the other has none" {
   rules: List<(Text, Text)> = [
-    ("d6%2Bd4", "summed"), ("d6>=5-d4>=2", "counted"), ("d6>=5%2Bd4", "mixed"),
+    ("d6+d4", "summed"), ("d6>=5-d4>=2", "counted"), ("d6>=5+d4", "mixed"),
   ]
   (old_rule, old_kind) = rules[each(0..3)]
   (house_rule, house_kind) = rules[each(0..3)]
   opponent = each("d6", "d6>=5")
   tab = open_tab(
-    "/?old={old_rule}&house={house_rule}%2B1&target=2&tie=win&wanted=50&foe={opponent}&foe_tie=coin"
+    address(
+      old_rule: old_rule,
+      house_rule: "{house_rule}+1",
+      target: 2,
+      foe: opponent,
+      foe_tie: "coin",
+    )
   )
   kinds = [old_kind, house_kind].sorted()
   is_unlike = kinds == ["counted", "summed"]

@@ -1,4 +1,5 @@
 import test_tabs { BoundingBox, BrowserTab, css, open_tab, wait }
+import ../helpers { address, open_copied_link }
 
 with test_tabs
 
@@ -54,10 +55,8 @@ test "refused notation leaves the rule that she had, in the odds, the chat's tex
   expect tab.texts(css(".answer.house_rule strong")) == ["48.60%"]
 
   tab.click("Copy for chat")
-  copied = tab.copied() else ""
-  expect copied.lines()[1] == "House rule: 4d6ro1kh3"
-  friend = open_tab("/?{copied.cut('?').1 else ""}", browser: "friend")
-  expect friend.value("House rule notation") == "4d6ro1kh3"
+  expect (tab.copied() else "").lines()[1] == "House rule: 4d6ro1kh3"
+  expect open_copied_link(tab).value("House rule notation") == "4d6ro1kh3"
 }
 
 test "Escape and Enter take a refused rule back to the one that she entered with, or last confirmed" {
@@ -179,7 +178,7 @@ test "a smaller die brings down the least hit and the faces that cancel, in the 
   tab.type("House rule sides", "d6")
   expect tab.value("House rule notation") == "8d6>=6f<=5"
   tab.click("Copy link")
-  friend = open_tab("/?{(tab.copied() else "").cut('?').1 else ""}", browser: "friend")
+  friend = open_copied_link(tab)
   expect friend.value("House rule notation") == "8d6>=6f<=5"
   expect friend.value("House rule counts") == "hits on 6"
   expect friend.value("House rule cancels") == "a hit on 1s to 5s"
@@ -193,10 +192,10 @@ test "a group that would be too large if it were added up goes on counting hits"
   expect tab.has_text(css(".problem"), "could show 1200, and this page stops at 600")
 }
 
-table Field  | label: Str            | part: Str {
-  old_rule   | "Old rule notation"   | "old"
-  house_rule | "House rule notation" | "house"
-  opponent   | "Opponent notation"   | "foe"
+table Field  | label: Str {
+  old_rule   | "Old rule notation"
+  house_rule | "House rule notation"
+  opponent   | "Opponent notation"
 }
 
 // Each refused text passes through the notation of another rule on its way.
@@ -219,8 +218,7 @@ data Visit { field: Field, strokes: Strokes, exit: Exit }
 type Visits = List<Visit> where 1 <= it.size <= 2
 
 fn address_of(rules: [Text]) -> Text {
-  parts = Field.all.map(field => "{field.part}={rules[Int(field)].replace(">=", "%3E%3D")}")
-  "/?{parts[0]}&{parts[1]}&target=14&tie=win&wanted=65.00&{parts[2]}&foe_tie=draw"
+  address(old_rule: rules[0], house_rule: rules[1], foe: rules[2]).replace(">=", "%3E%3D")
 }
 
 fn leave(tab: BrowserTab, exit: Exit) {
@@ -299,8 +297,8 @@ test "a click or a tap on any card's notice does what Escape does, and moves no 
   set_time_limit(120s)
   (field, cause) = (Field.all[each(0..3)], Cause.all[each(0..3)])
   notice = css(".{field.name} .problem")
-  address = address_of(["7d6", "7d6", "7d6"])
-  tab = open_tab(address)
+  link = address_of(["7d6", "7d6", "7d6"])
+  tab = open_tab(link)
   tab.resize(1280, 1400)
   var outcomes = List<List<Text>>()
   for way in ["escape", "click", "tap"] {
@@ -319,5 +317,5 @@ test "a click or a tap on any card's notice does what Escape does, and moves no 
     outcomes.push([tab.address(), tab.value(field.label)] + tab.texts(css(".card header, .answer")))
   }
 
-  expect outcomes[0][..2] == [address, "7d6"] and outcomes.all(outcome => outcome == outcomes[0])
+  expect outcomes[0][..2] == [link, "7d6"] and outcomes.all(outcome => outcome == outcomes[0])
 }

@@ -1,8 +1,11 @@
+// These tests' browser always copies at once. test/clipboard.py has one that refuses, and one
+// that's slow.
 import test_tabs { BrowserTab, css, open_tab, role, wait }
+import ../helpers { address, most_hits, open_copied_link }
 
 with test_tabs
 
-const good_link = "/?old=1d20&house=2d10&target=12&tie=win&wanted=50&foe=1d20&foe_tie=coin"
+const good_link = address(old_rule: "1d20", house_rule: "2d10")
 
 test "a copied link opens every setting in another browser" {
   tab = open_tab("/")
@@ -19,7 +22,7 @@ test "a copied link opens every setting in another browser" {
   copied = tab.copied() else ""
   expect copied.starts_with("http") and tab.is_visible("Link copied. It opens these same rules.")
 
-  friend = open_tab("/?{copied.cut('?').1 else ""}", browser: "friend")
+  friend = open_copied_link(tab)
   expect friend.value("Old rule notation") == "2d6 + 1"
   expect friend.value("House rule notation") == "3d6ro<=2!1kh2 - 1"
   expect friend.value(role(:field, "Target")) == "13"
@@ -45,9 +48,9 @@ test "a damaged link is reported, and none of it is used" {
   (good, bad) = each(
     ("2d10", "99d10"),
     ("tie=win", "tie=coin"),
-    ("=12", "=1200"),
-    ("=50", "=500"),
-    ("&foe_tie=coin", ""),
+    ("=14", "=1400"),
+    ("=65.00", "=500"),
+    ("&foe_tie=draw", ""),
     ("old=1d20&", ""),
   )
   expect not open_tab(good_link).is_visible(session.damaged_link)
@@ -68,7 +71,6 @@ test "a link is reported if it has some of its parts, but not all" {
   expect tab.value("House rule notation") == if choice == 127 { "2d10" } else { "4d6ro1kh3" }
 }
 
-// This browser always copies at once. test/clipboard.py has one that refuses, and one that's slow.
 const flanking_text = """
   Old rule: 1d20 + 5
   House rule: 2d20kh1 + 5
@@ -103,15 +105,14 @@ test "the text for the chat ends in the link that Copy link gives, which opens t
   tab.click("Copy link")
   expect tab.copied() == link
 
-  friend = open_tab("/?{link.cut('?').1 else ""}", browser: "friend")
+  friend = open_copied_link(tab)
   expect friend.value("Old rule notation") == "1d20 + 5"
   expect friend.value("House rule notation") == "2d20kh1 + 5"
   expect friend.value(role(:field, "Target")) == "16"
 }
 
 test "the text has a whole link, even if the address has none or a damaged one" {
-  expect copy_lines(open_tab(each("/", "/?old=1d20")))[8]
-    == "https://page.test/?old=3d6&house=4d6ro1kh3&target=14&tie=win&wanted=65.00&foe=3d6&foe_tie=draw"
+  expect copy_lines(open_tab(each("/", "/?old=1d20")))[8] == "https://page.test{address()}"
 }
 
 test "the text follows the rule for ties" {
@@ -144,23 +145,22 @@ test "notation that's refused stays in its field, and the text is for the rule t
 
 test "copying changes no answer, and leaves Undo, Back and Forward as they were" {
   tab = open_flanking()
-  (address, shown) = (tab.address(), tab.texts(css("main")))
+  (link, shown) = (tab.address(), tab.texts(css("main")))
 
   // That's more notices than the page shows at once.
   for _ in 0..4 { tab.press_in("Copy for chat", "enter") }
-  expect tab.address() == address and tab.texts(css("main")) == shown
+  expect tab.address() == link and tab.texts(css("main")) == shown
   is_undone = each(true, false)
   if is_undone { tab.click("Undo") } else { tab.back() }
   expect copy_lines(tab)[..2] == ["Old rule: 3d6", "House rule: 4d6ro1kh3"]
 
   if is_undone { tab.back() } else { tab.forward() }
-  expect tab.address() == address and tab.texts(css("main")) == shown
+  expect tab.address() == link and tab.texts(css("main")) == shown
 }
 
 test "the button fits a phone, and copies the rarest chances of the largest rules" {
   set_time_limit(120s)
-  most = "20d10!5>=8f1dbl%2B20d10!5>=8dbl%2B20d10!5>=8f1%2B99"
-  tab = open_tab("/?old=6d100%2B98&house={most}&target=699&tie=win&wanted=50&foe=d6&foe_tie=coin")
+  tab = open_tab(address(old_rule: "6d100+98", house_rule: most_hits, target: 699))
   tab.resize(320, 568)
   expect copy_lines(tab)[4..7] == [
     "Target 698: old <1%, house <1%",

@@ -1,4 +1,5 @@
 import test_tabs { BrowserTab, css, open_tab }
+import ../helpers { address }
 
 with test_tabs
 
@@ -74,7 +75,7 @@ test "a target that would keep the old difficulty says so if no roll can make it
 }
 
 test "hits beside a total get no flat bonus, but do get the target that keeps the old difficulty" {
-  tab = open_tab("/?old=1d20&house=6d6>=5&target=15&tie=win&wanted=50&foe=d6&foe_tie=coin")
+  tab = open_tab(address(old_rule: "1d20", house_rule: "6d6>=5", target: 15))
   expect tab.texts(css(".answer strong")) == ["30.00%", "0%"]
   expect tab.texts(css(".finding")) == [
     "One rule counts hits and the other adds up its dice, so no flat bonus compares them.",
