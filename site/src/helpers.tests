@@ -19,6 +19,17 @@ pub fn address(
   "/?{rules}&{rest}".replace("+", "%2B")
 }
 
+pub table Field  | label: Str {
+  old_rule   | "Old rule notation"
+  house_rule | "House rule notation"
+  opponent   | "Opponent notation"
+}
+
+// The address that the page writes for a rule in each Field, in their order.
+pub fn address_of(rules: [Text]) -> Text {
+  address(old_rule: rules[0], house_rule: rules[1], foe: rules[2]).replace(">=", "%3E%3D")
+}
+
 // Opens, in a friend's browser, the link at the end of what was last copied.
 pub fn open_copied_link(tab: BrowserTab) -> BrowserTab {
   query = tab.copied()?.cut('?').1 else panic("no link was copied")
