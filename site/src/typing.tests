@@ -1,6 +1,6 @@
 // Typing a rule's notation, and what becomes of the rule when the text is refused.
 import test_tabs { BrowserTab, css, open_tab, wait }
-import ./helpers { Field, address_of, open_copied_link }
+import ./helpers { Field, address, address_of, open_copied_link }
 
 with test_tabs
 
@@ -64,6 +64,24 @@ test "Escape and Enter take a refused rule back to the one that she entered with
 
   expect tab.texts(css(".problem"))[0].ends_with("The odds are still for 2d8.")
   expect tab.value("House rule notation") == "8d10>7" and tab.texts(chance) == ["9.38%"]
+}
+
+test "the odds follow refused text as it's mended and spoiled again, but the address doesn't" {
+  tab = open_tab("/")
+  (notice, chance) = (css(".problem"), css(".answer.house_rule strong"))
+  tab.type("House rule notation", "7d100")
+  tab.press("enter")
+  tab.press("backspace")
+  expect tab.count(notice) == 0 and tab.texts(chance) == ["99.98%"]
+
+  tab.press("0")
+  wait(1s)
+  expect tab.texts(notice)[0].ends_with("The odds are still for 7d10.")
+  expect tab.address() == address(house_rule: "4d6ro1kh3")
+
+  tab.press("tab")
+  expect tab.texts(notice)[0].ends_with("The odds are still for 4d6ro1kh3.")
+  expect tab.texts(chance) == ["48.60%"]
 }
 
 test "an opponent that's refused is the earlier one again after a change of tabs" {

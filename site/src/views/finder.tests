@@ -42,6 +42,21 @@ test "a target that can't be made, or can't be missed, says so" {
   expect tab.texts(css(".answer.house_rule p")) == ["That's the closest, and no roll can miss it."]
 }
 
+test "a suggested target, or its neighbor, can be zero or below" {
+  tab = open_tab("/")
+  tab.type("Old rule notation", "1d4 - 10")
+  tab.type("House rule notation", "1d6>=5f1")
+  tab.click("Find a target")
+  tab.click("Even")
+  expect tab.texts(css(".answer strong")) == ["Target −7", "Target 1"]
+  expect tab.texts(css(".answer.old_rule li")) == ["−8 75.00%", "−7 50.00%", "−6 25.00%"]
+  expect tab.texts(css(".answer.house_rule li")) == ["0 83.33%", "1 33.33%", "2 0%"]
+  expect tab.texts(css(".answer p b")) == ["1/2", "1/3"]
+  tab.type("A tie with the target", "fails")
+  expect tab.texts(css(".answer strong")) == ["Target −8", "Target 0"]
+  expect tab.texts(css(".answer p b")) == ["1/2", "1/3"]
+}
+
 fn suggestions(tab: BrowserTab) -> List<Text> { tab.texts(css(".answer li[aria-current=true]")) }
 
 fn refusal(percent: Str) -> Text {
@@ -66,6 +81,15 @@ test "a refused chance says why, and which chance the targets are for, until ano
   expect tab.texts(css(".answer strong")) == ["Target 10", "Target 13"]
   tab.click("Fair")
   expect not tab.screen().contains("still for") and tab.value("Wanted chance") == "65.00"
+}
+
+test "a refused chance is forgotten after a visit to another question" {
+  tab = wanting("150")
+  expect tab.texts(css(".refusal")) == [refusal("65")]
+  tab.click("Every result")
+  tab.click("Find a target")
+  expect tab.value("Wanted chance") == "65.00" and not tab.screen().contains("still for")
+  expect tab.texts(css(".answer strong")) == ["Target 10", "Target 13"]
 }
 
 test "the refusal moves no button, so the click that brings it can't miss" {

@@ -17,6 +17,22 @@ test "a click closes a notice, and brings back the title and the button that it 
   expect tab.value("House rule notation") == "3d6"
 }
 
+test "each card has its own notice, and closing one leaves the other" {
+  tab = open_tab("/")
+  (old_notice, house_notice) = (css(".old_rule .problem"), css(".house_rule .problem"))
+  tab.type("Old rule notation", "2d6+")
+  tab.type("House rule notation", "7d100")
+  tab.press("tab")
+  expect tab.texts(old_notice)[0].ends_with("The odds are still for 3d6.")
+  expect tab.texts(house_notice)[0].ends_with("The odds are still for 4d6ro1kh3.")
+  expect tab.texts(css(".answer strong")) == ["16.20%", "48.60%"]
+
+  tab.click("Close the notice for Old rule")
+  expect tab.count(old_notice) == 0 and tab.value("Old rule notation") == "3d6"
+  expect tab.texts(house_notice)[0].ends_with("The odds are still for 4d6ro1kh3.")
+  expect tab.value("House rule notation") == "7d100"
+}
+
 test "a problem moves no control, so a click that follows it can't miss" {
   tab = open_tab("/")
   before = tab.bounding_box("More dice for House rule")

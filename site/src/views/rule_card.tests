@@ -36,6 +36,22 @@ test "groups of dice can be added up to the limit, subtracted and removed" {
   expect tab.value("Old rule notation") == "3d6 - 1d4"
 }
 
+test "a lone group's sign and an unusual die are offered only while the rule has them" {
+  tab = open_tab("/")
+  dice = css("[aria-label='House rule sides'] option")
+  tab.type("House rule notation", "1d20-2d7")
+  tab.press("tab")
+  tab.click("Remove House rule group 1")
+  expect tab.value("House rule notation") == "-2d7" and tab.value("House rule sign") == "−"
+  expect tab.texts(dice)[3..6] == ["d6", "d7", "d8"]
+
+  tab.type("House rule sign", "+")
+  tab.type("House rule sides", "d8")
+  expect tab.value("House rule notation") == "2d8" and not tab.is_visible("House rule sign")
+  expect tab.texts(css(".answer.house_rule strong")) == ["9.38%"]
+  expect tab.texts(dice)[3..6] == ["d6", "d8", "d10"]
+}
+
 test "a typed bonus stops at its limit, and a blank one changes nothing" {
   tab = open_tab("/")
   tab.type("Old rule bonus", "-500")

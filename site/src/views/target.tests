@@ -66,6 +66,24 @@ test "the arrow keys move the target along the chart, and stop at its end" {
   expect tab.texts(css(".readout span")) == ["Exactly 17", "Old rule 1.39%", "House rule 6.25%"]
 }
 
+test "either arrow key brings a target that's off the chart to the nearer end" {
+  (target, end, chances): (Int, Text, List<Text>) =
+    each((40, "18", ["0.46%", "2.51%"]), (-5, "3", ["100%", "100%"]))
+  tab = open_tab("/")
+  tab.type("Target", "{target}")
+  tab.press("enter")
+  tab.press_in(css(".plot"), each("left", "right"))
+  expect tab.value("Target") == end and tab.texts(css(".answer strong")) == chances
+}
+
+test "a typed target stops at its limit" {
+  tab = open_tab("/")
+  tab.type("Target", "5000")
+  tab.press("enter")
+  expect tab.value("Target") == "999" and tab.is_disabled("Target: one more")
+  expect tab.texts(css(".answer strong")) == ["0%", "0%"]
+}
+
 test "a target that would keep the old difficulty says so if no roll can make it" {
   tab = open_tab("/")
   tab.click(css("[data-total='18']"))
