@@ -6,14 +6,14 @@ A page test can't tell whether a key was cancelled.
 import itertools
 import sys
 
-from support.browser import PICK_QUESTION, QUESTIONS, run_checks, wait_for
+from support.browser import PRESS, QUESTIONS, open_page, run_checks
 
 SETUP = "?old=3d6&house=4d6ro1kh3&target=14&tie=win&wanted=65.00&foe=3d6&foe_tie=draw"
 
 # The event is made in the page, so that a key that's left alone doesn't really go back.
-# `press` returns whether it was cancelled.
-DEFINE_PRESS = """() => {
-  window.press = async (element, key, held) => {
+# `pressKey` returns whether it was cancelled.
+DEFINE_PRESS_KEY = """() => {
+  window.pressKey = async (element, key, held) => {
     const flags = Object.fromEntries(held.map(name => [`${name}Key`, true]))
     const event = new KeyboardEvent("keydown", {key, bubbles: true, cancelable: true, ...flags})
     element.focus()
@@ -23,7 +23,7 @@ DEFINE_PRESS = """() => {
   }
 }"""
 
-PRESS_CHART = """(key, held) => press(document.querySelector(".plot"), key, held)"""
+PRESS_CHART = """(key, held) => pressKey(document.querySelector(".plot"), key, held)"""
 
 TARGET = """() => Number(document.querySelector(".plot").ariaValueNow)"""
 
@@ -37,7 +37,7 @@ TAKEN_KEYS = """async helds => {
     const upAndDown = name == "Examples" ? [] : ["ArrowUp", "ArrowDown"]
     for (const held of helds) {
       for (const key of ["ArrowLeft", "ArrowRight", ...upAndDown]) {
-        if (await press(element, key, held)) taken.push(`${name} cancels ${held.join("+")}+${key}`)
+        if (await pressKey(element, key, held)) taken.push(`${name} cancels ${held.join("+")}+${key}`)
         if (shown() != before) return [...taken, `${name} acts on ${held.join("+")}+${key}`]
       }
     }
@@ -47,14 +47,13 @@ TAKEN_KEYS = """async helds => {
 }"""
 
 
-def open_page(tab, site):
-    tab.call("Page.navigate", url=site + SETUP)
-    wait_for(tab, SETUP, ".bar")
-    tab.run(DEFINE_PRESS)
+def open_with_keys(tab, site):
+    open_page(tab, site, SETUP)
+    tab.run(DEFINE_PRESS_KEY)
 
 
 def chart(tab, site):
-    open_page(tab, site)
+    open_with_keys(tab, site)
     for held, key in [("alt", "Left"), ("alt", "Right"), ("ctrl", "Left"), ("meta", "Left")]:
         if tab.run(PRESS_CHART, f"Arrow{key}", [held]):
             yield f"the chart cancels {held}+{key}"
@@ -69,9 +68,9 @@ def whole_page(tab, site):
     names = ["alt", "ctrl", "meta", "shift"]
     helds = [held for size in [1, 2] for held in itertools.combinations(names, size)]
     helds.remove(("shift",))
-    open_page(tab, site)
+    open_with_keys(tab, site)
     for question in tab.run(QUESTIONS):
-        tab.run(PICK_QUESTION, question)
+        tab.run(PRESS, question)
         yield from (f"under {question}, {fault}" for fault in tab.run(TAKEN_KEYS, helds))
 
 

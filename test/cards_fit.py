@@ -7,9 +7,10 @@ import itertools
 import sys
 import urllib.parse
 
-from support.browser import PICK_QUESTION, QUESTIONS, run_checks, set_screen, wait_for
+from support.browser import PRESS, QUESTIONS, open_page, run_checks, set_screen
 
-TICKET = (
+# With two or three groups, a sign and a Remove button share each group's row with its dice.
+SEVERAL_GROUPS = (
     "?old=3d6&house=1d100%2B12d4-2d6kh1&target=14&tie=win&wanted=65.00"
     "&foe=20d100ro%3C%3D37!4kh12%3E%3D51f%3C%3D13dbl-1d100&foe_tie=draw"
 )
@@ -57,28 +58,26 @@ FAULTS = """() => {
 }"""
 
 
-def ticket_setup(tab, site):
-    tab.call("Page.navigate", url=site + TICKET)
-    wait_for(tab, TICKET, ".bar")
-    tab.run(PICK_QUESTION, "Against a roll")
+def several_groups(tab, site):
+    open_page(tab, site, SEVERAL_GROUPS)
+    tab.run(PRESS, "Against a roll")
     for width in [320, 360, 375, 768, 1366]:
         set_screen(tab, width, 800, "light")
         yield from (f"at {width} px, {fault}" for fault in tab.run(FAULTS))
 
 
-def any_setup(tab, site):
+def longest_choices(tab, site):
     for rule, is_touch in itertools.product(RULES, [False, True]):
         tab.call("Emulation.setTouchEmulationEnabled", enabled=is_touch)
         query = "?old={0}&house={0}&target=-999&tie=win&wanted=100.00&foe={0}&foe_tie=lose"
         query = query.format(urllib.parse.quote(rule.replace(" ", ""), safe="!"))
-        tab.call("Page.navigate", url=site + query)
-        wait_for(tab, query, ".bar")
+        open_page(tab, site, query)
         for question in tab.run(QUESTIONS):
-            tab.run(PICK_QUESTION, question)
+            tab.run(PRESS, question)
             for width in WIDTHS if question == "Against a roll" else [320, 685, 992]:
                 set_screen(tab, width, 600, "light")
                 where = f"{rule}, {question}, at {width} px{' by touch' if is_touch else ''}"
                 yield from (f"{where}: {fault}" for fault in tab.run(FAULTS))
 
 
-sys.exit(run_checks(ticket_setup, any_setup))
+sys.exit(run_checks(several_groups, longest_choices))

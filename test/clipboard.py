@@ -5,7 +5,7 @@ A page test's browser always copies at once, so neither can be tried there.
 """
 import sys
 
-from support.browser import run_checks, set_screen, wait_for
+from support.browser import PRESS, open_page, run_checks, set_screen, wait_for
 
 OPENING = "?old=3d6&house=2d8&target=9&tie=win&wanted=50.00&foe=d6&foe_tie=draw"
 FLANKING = "?old=1d20%2B5&house=2d20kh1%2B5&target=16&tie=win&wanted=50.00&foe=1d20%2B5&foe_tie=draw"
@@ -19,14 +19,6 @@ Target 16: old 50%, house 75%
 Target 17: old 45%, house 70%
 Target 18: old 40%, house 64%
 """
-
-PRESS = """async label => {
-  const control = [...document.querySelectorAll("button, [role=tab], [role=menuitem]")]
-    .find(control => (control.ariaLabel ?? control.textContent.trim()) == label)
-  control.focus()
-  control.click()
-  await new Promise(requestAnimationFrame)
-}"""
 
 SAYS = "words => document.body.innerText.includes(words)"
 
@@ -49,8 +41,7 @@ HOLD_REQUESTS = """() => {
 
 
 def open_flanking(tab, site):
-    tab.call("Page.navigate", url=site + OPENING)
-    wait_for(tab, OPENING, ".bar")
+    open_page(tab, site, OPENING)
     tab.run(PRESS, "Examples")
     tab.run(PRESS, "Flanking gives advantage")
     wait_for(tab, FLANKING, ".toast")

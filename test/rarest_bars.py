@@ -15,7 +15,7 @@ import re
 import sys
 import zlib
 
-from support.browser import PICK_QUESTION, QUESTIONS, run_checks, set_screen, wait_for
+from support.browser import PRESS, QUESTIONS, open_page, run_checks, set_screen, wait_for
 
 LEAST_DIFFERENCE = 24  # in red, green or blue, out of 255
 MOST_TINT = 24  # how far a rule's mark may be from the color of its key, in the same units
@@ -52,15 +52,20 @@ RESTYLE = """rules => {
   document.adoptedStyleSheets = [sheet]
 }"""
 
-# Returns the most that any pixel in each box differs between two pictures.
-DIFFERENCES = """async (pictures, boxes) => {
-  const [shown, hidden] = await Promise.all(pictures.map(async png => {
+# `decode` puts a picture on a canvas, where its pixels can be read.
+DEFINE_DECODE = """() => {
+  window.decode = async png => {
     const bytes = Uint8Array.from(atob(png), letter => letter.charCodeAt(0))
     const image = await createImageBitmap(new Blob([bytes]))
     const canvas = new OffscreenCanvas(image.width, image.height).getContext("2d")
     canvas.drawImage(image, 0, 0)
     return canvas
-  }))
+  }
+}"""
+
+# Returns the most that any pixel in each box differs between two pictures.
+DIFFERENCES = """async (pictures, boxes) => {
+  const [shown, hidden] = await Promise.all(pictures.map(decode))
   return boxes.map(box => {
     const [a, b] = [shown, hidden].map(canvas => canvas.getImageData(...box).data)
     return a.reduce((most, value, at) => Math.max(most, Math.abs(value - b[at])), 0)
@@ -69,14 +74,11 @@ DIFFERENCES = """async (pictures, boxes) => {
 
 # Returns the results that have a bar for this rule, but no pixel of its key's color above the labels.
 UNMARKED = """async (png, side, most_tint) => {
-  const bytes = Uint8Array.from(atob(png), letter => letter.charCodeAt(0))
-  const image = await createImageBitmap(new Blob([bytes]))
-  const canvas = new OffscreenCanvas(image.width, image.height).getContext("2d")
+  const canvas = await decode(png), swatch = new OffscreenCanvas(1, 1).getContext("2d")
   const key = getComputedStyle(document.querySelector(`.readout .${side}`), "::before")
-  canvas.fillStyle = key.backgroundColor
-  canvas.fillRect(0, 0, 1, 1)
-  const color = canvas.getImageData(0, 0, 1, 1).data.slice(0, 3)
-  canvas.drawImage(image, 0, 0)
+  swatch.fillStyle = key.backgroundColor
+  swatch.fillRect(0, 0, 1, 1)
+  const color = swatch.getImageData(0, 0, 1, 1).data.slice(0, 3)
 
   const labels = document.querySelector(".tick:not(.wide-only)").getBoundingClientRect()
   const bars = [...document.querySelectorAll(`.bar.${side}`)].filter(bar => bar.offsetHeight > 0)
@@ -111,6 +113,11 @@ def inked_shapes(pdf):
     return count
 
 
+def open_with_decoder(tab, site, query):
+    open_page(tab, site, query)
+    tab.run(DEFINE_DECODE)
+
+
 def with_and_without(tab, selector, capture):
     shown = capture()
     tab.run(RESTYLE, selector + " { visibility: hidden }")
@@ -138,9 +145,8 @@ def faint_bars(tab, site):
     """Describes each set of bars that has one too faint to see, or to tell from the other rule's."""
     for (old, old_results), (house, house_results) in CHARTS:
         query = f"?old={old}&house={house}&target=40&tie=win&wanted=50&foe=d6&foe_tie=coin"
-        tab.call("Page.navigate", url=site + query)
-        wait_for(tab, query, ".bar")
-        tab.run(PICK_QUESTION, "How it's built")
+        open_with_decoder(tab, site, query)
+        tab.run(PRESS, "How it's built")
         wait_for(tab, query, LAST_STEP)
         sets = {".bar.old_rule": old_results, ".bar.house_rule": house_results, LAST_STEP: house_results}
         for (width, height), scheme in itertools.product(SCREENS, ["light", "dark"]):
@@ -165,11 +171,10 @@ def dropped_drawings(tab, site):
     """Describes each kind of drawing that's missing in high contrast or on paper."""
     for old, house in [("3d6", "4d6ro1kh3"), ("20d4", "1d61")]:
         query = f"?old={old}&house={house}&target=14&tie=win&wanted=50&foe=4d6&foe_tie=draw"
-        tab.call("Page.navigate", url=site + query)
-        wait_for(tab, query, ".bar")
+        open_with_decoder(tab, site, query)
         for question, selector in itertools.product(tab.run(QUESTIONS), DRAWINGS):
             where = f"{old} and {house}, {question}"
-            tab.run(PICK_QUESTION, question)
+            tab.run(PRESS, question)
             for scheme in ["light", "dark"]:
                 set_screen(tab, 1280, 1400, scheme, forced_colors="active")
                 boxes = tab.run(BOXES, selector)

@@ -15,8 +15,12 @@ import time
 
 QUESTIONS = """() => [...document.querySelectorAll("[role=tab]")].map(tab => tab.textContent.trim())"""
 
-PICK_QUESTION = """async label => {
-  [...document.querySelectorAll("[role=tab]")].find(tab => tab.textContent.trim() == label).click()
+# Presses a button, a question's tab or a menu's item, and leaves the page scrolled as it was.
+PRESS = """async label => {
+  const control = [...document.querySelectorAll("button, [role=tab], [role=menuitem]")]
+    .find(control => (control.ariaLabel ?? control.textContent.trim()) == label)
+  control.focus({preventScroll: true})
+  control.click()
   await new Promise(requestAnimationFrame)
 }"""
 
@@ -88,6 +92,11 @@ def wait_for(tab, query, selector):
     is_ready = "(query, selector) => location.search == query && !!document.querySelector(selector)"
     while not tab.run(is_ready, query, selector):
         time.sleep(0.05)
+
+
+def open_page(tab, site, query):
+    tab.call("Page.navigate", url=site + query)
+    wait_for(tab, query, ".bar")
 
 
 class Quiet(http.server.SimpleHTTPRequestHandler):
