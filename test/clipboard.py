@@ -1,5 +1,5 @@
 #!/usr/bin/env python3
-"""Checks "Copy for chat" in a browser that refuses the clipboard, and in one that's slow to answer.
+"""Checks copying in a browser that refuses the clipboard, and in one that's slow to answer.
 
 A page test's browser always copies at once, so neither can be tried there.
 """
@@ -7,6 +7,7 @@ import sys
 
 from support.browser import PRESS, open_page, run_checks, set_screen, wait_for
 
+FIRST_VISIT = "?old=3d6&house=4d6ro1kh3&target=14&tie=win&wanted=65.00&foe=3d6&foe_tie=draw"
 OPENING = "?old=3d6&house=2d8&target=9&tie=win&wanted=50.00&foe=d6&foe_tie=draw"
 FLANKING = "?old=1d20%2B5&house=2d20kh1%2B5&target=16&tie=win&wanted=50.00&foe=1d20%2B5&foe_tie=draw"
 FLANKING_LINES = """\
@@ -47,8 +48,23 @@ def open_flanking(tab, site):
     wait_for(tab, FLANKING, ".toast")
 
 
-def refused(tab, site):
+def refuse_clipboard(tab):
     tab.call("Browser.setPermission", permission={"name": "clipboard-write"}, setting="denied")
+
+
+def refused_link(tab, site):
+    refuse_clipboard(tab)
+    open_page(tab, site, "")
+    tab.run(PRESS, "Copy link")
+    wait_for(tab, FIRST_VISIT, ".toast")
+    if not tab.run(SAYS, "This browser wouldn't copy it. Use the link in the address bar."):
+        yield "the page doesn't say that it couldn't copy the link"
+    if tab.run("() => !!document.querySelector('dialog[open]')"):
+        yield "a refused link opens a dialog"
+
+
+def refused_text(tab, site):
+    refuse_clipboard(tab)
     set_screen(tab, 320, 568, "light")
     open_flanking(tab, site)
     history = tab.call("Page.getNavigationHistory")
@@ -88,4 +104,4 @@ def slow(tab, site):
         yield f"a late refusal shows {text!r}, and not the text of the last press"
 
 
-sys.exit(run_checks(refused, slow))
+sys.exit(run_checks(refused_link, refused_text, slow))
