@@ -35,7 +35,7 @@ view Page() {
           if side is :house_rule {
             <button
               class="ghost small"
-              disabled={session.rule(:old_rule) == session.rule(:house_rule)}
+              disabled={session.shown_rule(:old_rule) == session.shown_rule(:house_rule)}
               on.click={session.copy_old_rule()}
             >
               <Icon name={icons.copy_plus}/>"Copy the old rule"

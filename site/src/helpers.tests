@@ -19,10 +19,10 @@ pub fn address(
   "/?{rules}&{rest}".replace("+", "%2B")
 }
 
-pub table Field  | label: Str {
-  old_rule   | "Old rule notation"
-  house_rule | "House rule notation"
-  opponent   | "Opponent notation"
+pub table Field | label: Str {
+  old_rule      | "Old rule notation"
+  house_rule    | "House rule notation"
+  opponent      | "Opponent notation"
 }
 
 // The address that the page writes for a rule in each Field, in their order.

@@ -8,29 +8,25 @@ import ./odds/distribution { Distribution }
 import ./rules/chances
 import ./rules/rule { Rule, Scale }
 import ./setup { Parts, Percent, Roller, Setup, Side, Target }
+import ./typing { Event, Typing }
 
 pub const damaged_link = "That link is damaged, so this is the usual example."
 
-pub var setup = setup_in_address()
+// This is what the address holds, and so what a link, a reload, Back and Undo work from.
+pub var saved = setup_in_address()
+pub var typing = Typing()
 
-// While refused notation is being typed, the page goes on showing the last rule that it passed
-// through. That one is kept out of `setup`, so that no link, reload or Undo can bring it back.
-var preview: (Roller, Rule)? = none
+// This differs only while refused notation has a preview. All the odds here are for its rules.
+pub live shown = @typing.shown(@saved)
 
-pub live shown_setup = if @preview is some((roller, passed)) {
-  @setup.with_rule(roller, passed)
-} else {
-  @setup
-}
-
-// The rules' cards are keyed by this, so that a new setup clears anything that's half typed in
+// The rules' cards are keyed by this, so that a new setup clears a bonus that's half typed in
 // them.
 pub var loads = 0
 
 // Each rule has a live value of its own, so that its chances are worked out only when it changes.
-live old_rule = @shown_setup.old_rule
-live house_rule = @shown_setup.house_rule
-live opponent = @shown_setup.opponent
+live old_rule = @shown.old_rule
+live house_rule = @shown.house_rule
+live opponent = @shown.opponent
 
 pub live old_odds = chances.of_rule(@old_rule)
 pub live house_odds = chances.of_rule(@house_rule)
@@ -49,16 +45,16 @@ task follow_back_and_forward {
 }
 
 task follow_in_address {
-  restart on @setup
+  restart on @saved
 
-  if @setup != setup_in_address() { update_address() }
+  if @saved != setup_in_address() { update_address() }
 }
 
 fn setup_in_address() -> Setup { link.read(router.query) else Setup {} }
 
-pub fn update_address() { router.replace(link.write(@setup)) }
+pub fn update_address() { router.replace(link.write(@saved)) }
 
-pub fn rule(side: Side) -> Rule {
+pub fn shown_rule(side: Side) -> Rule {
   match side {
     :old_rule => @old_rule
     :house_rule => @house_rule
@@ -72,28 +68,22 @@ pub fn odds(side: Side) -> Distribution {
   }
 }
 
-pub fn set_rule(roller: Roller, chosen: Rule) {
-  @setup = @setup.with_rule(roller, chosen)
-  end_preview()
+pub fn tell_card(roller: Roller, event: Event) {
+  chosen = @typing.hear(roller, event, @saved)
+  if chosen != @saved.rule(roller) { @saved = @saved.with_rule(roller, chosen) }
 }
 
-// Puts back an earlier rule, though the page shows the present one until the preview ends.
-pub fn take_back(roller: Roller, earlier: Rule) {
-  @preview = (roller, @shown_setup.rule(roller))
-  @setup = @setup.with_rule(roller, earlier)
-}
+pub fn end_preview() { @typing.end_preview() }
 
-pub fn end_preview() { @preview = none }
-
-pub fn set_target(target: Target) { @setup.target = target }
-pub fn set_target_ties(ties: Ties) { @setup.target_ties = ties }
-pub fn set_wanted(wanted: Percent) { @setup.wanted = wanted }
-pub fn set_opposed_ties(ties: Ties) { @setup.opposed_ties = ties }
+pub fn set_target(target: Target) { @saved.target = target }
+pub fn set_target_ties(ties: Ties) { @saved.target_ties = ties }
+pub fn set_wanted(wanted: Percent) { @saved.wanted = wanted }
+pub fn set_opposed_ties(ties: Ties) { @saved.opposed_ties = ties }
 
 pub fn copy_old_rule() {
   load(
     :house_rule,
-    Setup { house_rule: @setup.old_rule },
+    Setup { house_rule: @saved.old_rule },
     "The house rule is now the same as the old one.",
   )
 }
@@ -102,14 +92,14 @@ pub fn copy_old_rule() {
 pub action load(parts: Parts, source: Setup, notice: Text) {
   overlap if running
 
-  before = @setup
-  step_to(@setup.replacing(parts, source))
-  if await toasts.show_with_button(notice, "Undo") { step_to(@setup.replacing(parts, before)) }
+  before = @saved
+  step_to(@saved.replacing(parts, source))
+  if await toasts.show_with_button(notice, "Undo") { step_to(@saved.replacing(parts, before)) }
 }
 
 // The address is the only copy of the host's work, so it's left in the history for Back to find.
 fn step_to(chosen: Setup) {
-  if chosen != @setup {
+  if chosen != @saved {
     update_address()
     router.step(link.write(chosen))
   }
@@ -118,7 +108,7 @@ fn step_to(chosen: Setup) {
 }
 
 fn show(chosen: Setup) {
-  @setup = chosen
-  end_preview()
+  @saved = chosen
+  @typing = Typing()
   @loads += 1
 }

@@ -24,7 +24,7 @@ table field_of(part: Part) -> (Str, Str) {
 fn open_page() -> BrowserTab { open_tab("/{link.write(Setup {})}") }
 
 // Each part as it is in the address, and then the two rules as they're shown.
-fn shown(tab: BrowserTab) -> List<Text> {
+fn snapshot(tab: BrowserTab) -> List<Text> {
   address = tab.address()
   parts = address.split('&').list().map(part => Text(part))
   parts + [tab.value("Old rule notation"), tab.value("House rule notation")]
@@ -69,20 +69,20 @@ fn make(tab: BrowserTab, move: Move, number: Int) {
 test "Back returns to each setup that a button replaced, and Forward to the last" (moves: Moves) {
   set_time_limit(120s)
   tab = open_page()
-  var replaced = List<List<Text>>(), now = shown(tab)
+  var replaced = List<List<Text>>(), now = snapshot(tab)
   for at, move in moves {
     make(tab, move, at + 1)
-    before = replace(edit now, shown(tab))
+    before = replace(edit now, snapshot(tab))
     if now != before and move is not :change(_) { replaced.push(before) }
   }
 
   for earlier in reverse replaced {
     tab.back()
-    expect shown(tab) == earlier
+    expect snapshot(tab) == earlier
   }
 
   for _ in replaced { tab.forward() }
-  expect shown(tab) == now
+  expect snapshot(tab) == now
 }
 
 test "Undo puts back what its button replaced, and leaves all else as she last set it" {
@@ -91,12 +91,12 @@ test "Undo puts back what its button replaced, and leaves all else as she last s
     (:pick(:flanking), [:old_rule, :house_rule, :target, :opponent]),
   )
   tab = open_page()
-  before = shown(tab)
+  before = snapshot(tab)
   make(tab, button, 1)
   change(tab, Part.all[each(0..7)], 2)
-  edited = shown(tab)
+  edited = snapshot(tab)
   make(tab, :undo, 3)
-  after = shown(tab)
+  after = snapshot(tab)
   for at, part in Part.all {
     expect after[at] == if parts.has(part) { before[at] } else { edited[at] }
   }

@@ -18,7 +18,7 @@ pub view Chart() {
     if press.alt or press.ctrl or press.meta { return }
     press.prevent_default()
     @pointed_at = none
-    session.set_target((session.setup.target + step).clamp(@frame.first, @frame.last))
+    session.set_target((session.saved.target + step).clamp(@frame.first, @frame.last))
   }
 
   <figure>
@@ -30,7 +30,7 @@ pub view Chart() {
           </button>
         }
       </div>
-      <Readout reading={@reading} total={@pointed_at else session.setup.target}/>
+      <Readout reading={@reading} total={@pointed_at else session.saved.target}/>
     </figcaption>
     <div
       class="plot"
@@ -44,7 +44,7 @@ pub view Chart() {
           "The target, on a chart of each result's chance"
         }
       }
-      aria-valuenow={session.setup.target}
+      aria-valuenow={session.saved.target}
       aria-valuemin={@frame.first}
       aria-valuemax={@frame.last}
       on.keydown.left={move_target(event, -1)}
@@ -97,8 +97,8 @@ view Column(frame: Frame, reading: Reading, total: Int, ...div) {
   old_height = frame.height(reading.chance(session.old_odds, total))
   house_height = frame.height(reading.chance(session.house_odds, total))
   step = frame.label_step()
-  target = session.setup.target
-  is_success = total > target or (total == target and session.setup.target_ties is :win)
+  target = session.saved.target
+  is_success = total > target or (total == target and session.saved.target_ties is :win)
 
   <div class="column" class.succeeds={is_success} role="presentation" data-total={total} ...>
     if total == target { <span class="flag"><b>"Target"</b></span> }

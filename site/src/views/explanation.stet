@@ -9,7 +9,9 @@ import ../words
 
 pub view Explanations() {
   <div class="pair">
-    for side in Side.all { <Explanation side={side} rule={session.rule(side)}/> }
+    for side in Side.all {
+      <Explanation side={side} rule={session.shown_rule(side)}/>
+    }
   </div>
 }
 

@@ -15,7 +15,7 @@ table Difficulty | label: Str | chance: Percent {
 }
 
 pub view Finder() {
-  live chance = session.setup.wanted
+  live chance = session.saved.wanted
 
   // What's typed stays in the field, unless it's a chance that Back or Forward has since replaced.
   var typed: Text? = none
@@ -82,7 +82,7 @@ pub view Finder() {
 // Shows the closest target between its neighbors, so that it's plain why it was picked.
 view Suggestion(side: Side) {
   live best =
-    matching.target(session.odds(side), session.setup.target_ties, session.setup.wanted_chance())
+    matching.target(session.odds(side), session.saved.target_ties, session.saved.wanted_chance())
   live chance = against(side, @best).win
 
   <Answer side={side} figure="Target {words.number(@best)}">

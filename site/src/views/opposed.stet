@@ -15,7 +15,7 @@ const tie_rules: List<(Ties, Text)> = [
 ]
 
 pub view Opposed() {
-  live ties = session.setup.opposed_ties
+  live ties = session.saved.opposed_ties
   live old_margin = session.old_odds.minus(session.opponent_odds)
   live house_margin = session.house_odds.minus(session.opponent_odds)
   live house_outcome = contest.outcome(@house_margin, 0, @ties)

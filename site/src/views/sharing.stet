@@ -33,8 +33,9 @@ pub view CopyForChat() {
 action copy_for_chat() {
   restart if running
 
+  // The link is for the saved rules and the odds are for those shown, so they have to be the same.
   session.end_preview()
-  text = chat.write(session.setup, session.old_odds, session.house_odds, current_link())
+  text = chat.write(session.saved, session.old_odds, session.house_odds, current_link())
   if await Clipboard.write(text) {
     toasts.show("Text copied for the chat.", kind: :success)
   } else {

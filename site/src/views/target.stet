@@ -12,7 +12,7 @@ import ./sharing { CopyForChat }
 const tie_rules: List<(Ties, Text)> = [(:win, "succeeds"), (:lose, "fails")]
 
 pub view AgainstTarget() {
-  (target, ties) = (session.setup.target, session.setup.target_ties)
+  (target, ties) = (session.saved.target, session.saved.target_ties)
 
   <div class="settings">
     <div>
@@ -53,14 +53,14 @@ pub view TargetTies() {
     <Choice
       label="A tie with the target"
       options={tie_rules}
-      selected={session.setup.target_ties}
+      selected={session.saved.target_ties}
       on.pick={session.set_target_ties(value)}
     />
   </div>
 }
 
 view SameDifficulty(old_chance: Chance) {
-  live target = matching.target(session.house_odds, session.setup.target_ties, old_chance)
+  live target = matching.target(session.house_odds, session.saved.target_ties, old_chance)
   live chance = against(:house_rule, @target).win
 
   <p class="finding same-difficulty">
@@ -78,5 +78,5 @@ view SameDifficulty(old_chance: Chance) {
 }
 
 pub fn against(side: Side, target: Int) -> Outcome {
-  contest.outcome(session.odds(side), target, session.setup.target_ties)
+  contest.outcome(session.odds(side), target, session.saved.target_ties)
 }

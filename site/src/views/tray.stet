@@ -17,7 +17,7 @@ pub view Tray() {
       </button>
     </header>
     for side in Side.all {
-      <Throw key={@seed} side={side} rule={session.rule(side)} seed={@seed + u64(Int(side))}/>
+      <Throw key={@seed} side={side} rule={session.shown_rule(side)} seed={@seed + u64(Int(side))}/>
     }
   </section>
 }

@@ -50,5 +50,5 @@ fn detail() -> Text {
 }
 
 fn in_units(side: Side, average: Str) -> Text {
-  if session.rule(side).counts_hits() { "{average} hits" } else { "a total of {average}" }
+  if session.shown_rule(side).counts_hits() { "{average} hits" } else { "a total of {average}" }
 }
