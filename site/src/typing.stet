@@ -60,7 +60,9 @@ pub fn Typing.hear(edit self, roller: Roller, event: Event, saved: Setup) -> Rul
         fallback
       }
     }
-    :use_control(change) => {
+    // A control acts on the saved rule, even if it was drawn for the preview. So it changes the
+    // group that's in the same place there, and does nothing if there isn't one.
+    :use_control(change) => if change.fits(saved_rule) {
       card.entry = :tidy
       return editing.changed(saved_rule, change) catch refusal {
         card.entry = :refused_control(refusal.reason)

@@ -107,6 +107,16 @@ test "a click or a tap that leaves refused notation does its job, on the rule th
   expect (tab.copied() else "").lines().get(1) == "House rule: 4d6ro1kh3 + 1"
 }
 
+// A script's click leaves the focus in the field, so it finds the preview's controls still there.
+test "removing a group that only the preview has changes no rule, by the pointer or by a script" {
+  tab = open_tab("/")
+  tab.type("House rule notation", "1d6+7d100")
+  button = "Remove House rule group 2"
+  if each(true, false) { tab.click(button) } else { tab.fire_event(button, "click") }
+  expect tab.value("House rule notation") == "1d6+7d100" and not tab.is_visible(button)
+  expect tab.texts(css(".problem"))[0].ends_with("The odds are still for 4d6ro1kh3.")
+}
+
 test "Tab goes from refused notation to the first control of the rule that comes back" {
   tab = open_tab("/")
   tab.type("House rule notation", "1d6+7d100")

@@ -16,6 +16,11 @@ pub type PoolChange =
   | top_doubled(Bool)
   | subtracted(Bool)
 
+// Whether the rule has the group that this change is for.
+pub fn Change.fits(self, rule: Rule) -> Bool {
+  if self is :remove_pool(at) | :pool(at, _) { at < rule.pools.size } else { true }
+}
+
 pub fn changed(rule: Rule, change: Change) -> Rule {
   var pools = copy rule.pools, bonus: Int = rule.bonus
   match change {

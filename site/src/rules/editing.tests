@@ -14,3 +14,8 @@ expect after("8d10ro<=3>=8f<=6", :pool(0, :sides(2))) == "8d2ro1>=2f1"
 expect after("8d10>=8f<=6dbl", :pool(0, :least_hit(4))) == "8d10>=4f<=3dbl"
 expect after("8d10>=4f<=3", :pool(0, :least_hit(9))) == "8d10>=9f<=3"
 expect after("8d10!1>=8f1dbl", :pool(0, :least_hit(none))) == "8d10!1"
+
+test "a change to a group fits only a rule that has that group" {
+  change = each(Change.remove_pool(1), Change.pool(1, :count(2)))
+  expect change.fits(notation.read("1d6 + 1d8")) and not change.fits(notation.read("1d6"))
+}
