@@ -1,8 +1,8 @@
 // Writes the odds around the target as plain text, for the group's chat.
-import ./odds/contest { Ties }
 import ./odds/distribution { Distribution }
 import ./rules/notation
 import ./setup { Setup }
+import ./success { TargetTies }
 import ./words
 
 // The odds are those of the setup's two rules, which can be slow to work out again.
@@ -11,7 +11,7 @@ pub fn write(setup: Setup, old_odds: Distribution, house_odds: Distribution, lin
   var lines: List<Text> = [
     "Old rule: {notation.write(setup.old_rule)}",
     "House rule: {notation.write(setup.house_rule)}",
-    "A tie with the target {if ties is :win { "succeeds" } else { "fails" }}.",
+    "A tie with the target {ties.verb}.",
   ]
 
   for target in setup.target - 2..=setup.target + 2 {
@@ -23,6 +23,6 @@ pub fn write(setup: Setup, old_odds: Distribution, house_odds: Distribution, lin
   lines.join("\n")
 }
 
-pub fn figure(odds: Distribution, target: Int, ties: Ties) -> Text {
-  contest.outcome(odds, target, ties).win.whole_percent()
+pub fn figure(odds: Distribution, target: Int, ties: TargetTies) -> Text {
+  ties.outcome(odds, target).win.whole_percent()
 }

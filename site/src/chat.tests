@@ -1,7 +1,12 @@
 import ./rules/chances
 import ./setup { Target }
 
-fn lines_for(old_rule: Str, house_rule: Str, target: Target, ties: Ties = :win) -> List<Text> {
+fn lines_for(
+  old_rule: Str,
+  house_rule: Str,
+  target: Target,
+  ties: TargetTies = :win,
+) -> List<Text> {
   (was, now) = (notation.read(old_rule), notation.read(house_rule))
   setup = Setup { old_rule: was, house_rule: now, target, target_ties: ties }
   text = write(setup, chances.of_rule(was), chances.of_rule(now), "the link")

@@ -3,6 +3,7 @@ import ./odds/contest { Ties }
 import ./rules/notation
 import ./rules/rule { Rule }
 import ./setup { Hundredths, Percent, Setup, Target }
+import ./success { TargetTies }
 
 pub fn write(setup: Setup) -> Href {
   (was, now, foe) = (compact(setup.old_rule), compact(setup.house_rule), compact(setup.opponent))
@@ -13,13 +14,11 @@ pub fn write(setup: Setup) -> Href {
 
 // Returns none if any part is missing or wrong, since odds for half of a link would mislead.
 pub fn read(query: fn(Str) -> Text?) -> Setup? {
-  target_ties = try Ties.from_name(try query("tie"))
-  if target_ties is not :win | :lose { return none }
   Setup {
     old_rule: try read_rule(try query("old")),
     house_rule: try read_rule(try query("house")),
     target: try Target.of(try query("target")?.to_int()),
-    target_ties,
+    target_ties: try TargetTies.from_name(try query("tie")),
     wanted: try Percent.of(try Hundredths.read(try query("wanted"))),
     opponent: try read_rule(try query("foe")),
     opposed_ties: try Ties.from_name(try query("foe_tie")),

@@ -6,14 +6,14 @@ test "any setup reads back from its link, and not from one that's cut short" (
   bonus: i8,
   target: Target,
   wanted: Percent,
+  target_ties: TargetTies,
   opposed_ties: Ties,
-  is_tie_a_success: Bool,
 ) {
   setup = Setup {
     old_rule: small_rule([pools.0], Int(bonus) % 100),
     house_rule: small_rule([pools.1, pools.0, pools.2], 0),
     opponent: small_rule([pools.2], -Int(bonus) % 100),
-    target_ties: if is_tie_a_success { :win } else { :lose },
+    target_ties,
     target,
     wanted,
     opposed_ties,

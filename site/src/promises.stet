@@ -2,7 +2,7 @@
 // plain list of ways to roll them, and ends at what the page is given to write or draw.
 import ./chat
 import ./odds/comparing
-import ./odds/contest { Ties }
+import ./odds/contest
 import ./odds/distribution
 import ./odds/rolls { Rolls }
 import ./plot { Frame, Reading }
@@ -10,6 +10,7 @@ import ./rules/chances
 import ./rules/meaning
 import ./rules/pool { Pool }
 import ./rules/rule { Rule }
+import ./success { TargetTies }
 
 pub proof fn each_result_has_its_share(rule: Rule, total: Int) {
   spec all = meaning.of_pools(rule.pools, rule.bonus)
@@ -44,7 +45,7 @@ pub proof fn a_possible_result_never_looks_impossible(
   if chances.of_rule(rule) returns odds { distribution.splits_the_rolls(odds, all, total) }
 }
 
-spec fn count_successes(all: Rolls, target: Int, ties: Ties) -> Int {
+spec fn count_successes(all: Rolls, target: Int, ties: TargetTies) -> Int {
   if ties is :win {
     all.results.count(roll => roll >= target)
   } else {
@@ -52,11 +53,9 @@ spec fn count_successes(all: Rolls, target: Int, ties: Ties) -> Int {
   }
 }
 
-pub proof fn the_chat_never_hides_a_success_or_a_miss(rule: Rule, target: Int, ties: Ties) {
+pub proof fn the_chat_never_hides_a_success_or_a_miss(rule: Rule, target: Int, ties: TargetTies) {
   spec all = meaning.of_pools(rule.pools, rule.bonus)
   spec successes = count_successes(all, target, ties)
-
-  require ties is :win | :lose
 
   claim if chances.of_rule(rule) returns odds {
     if chat.figure(odds, target, ties) returns figure {
@@ -70,11 +69,16 @@ pub proof fn the_chat_never_hides_a_success_or_a_miss(rule: Rule, target: Int, t
   }
 }
 
-pub proof fn the_chat_gives_the_nearest_percent(rule: Rule, target: Int, ties: Ties, percent: Int) {
+pub proof fn the_chat_gives_the_nearest_percent(
+  rule: Rule,
+  target: Int,
+  ties: TargetTies,
+  percent: Int,
+) {
   spec all = meaning.of_pools(rule.pools, rule.bonus)
   spec successes = count_successes(all, target, ties)
 
-  require ties is :win | :lose and 0 < percent < 100
+  require 0 < percent < 100
 
   // The share that succeeds is from half a percent below this, to just short of half above it.
   require (2 * percent - 1) * all.results.size

@@ -8,6 +8,7 @@ import ./odds/distribution { Distribution }
 import ./rules/chances
 import ./rules/rule { Rule, Scale }
 import ./setup { Parts, Percent, Roller, Setup, Side, Target }
+import ./success { TargetTies }
 import ./typing { Event, Typing }
 
 pub const damaged_link = "That link is damaged, so this is the usual example."
@@ -76,7 +77,7 @@ pub fn tell_card(roller: Roller, event: Event) {
 pub fn end_preview() { @typing.end_preview() }
 
 pub fn set_target(target: Target) { @saved.target = target }
-pub fn set_target_ties(ties: Ties) { @saved.target_ties = ties }
+pub fn set_target_ties(ties: TargetTies) { @saved.target_ties = ties }
 pub fn set_wanted(wanted: Percent) { @saved.wanted = wanted }
 pub fn set_opposed_ties(ties: Ties) { @saved.opposed_ties = ties }
 

@@ -3,6 +3,7 @@ import ./odds/chance { Chance }
 import ./odds/contest { Ties }
 import ./rules/pool { Pool }
 import ./rules/rule { Rule }
+import ./success { TargetTies }
 
 // This is beyond what any rule can roll.
 pub const max_target = 999
@@ -25,11 +26,11 @@ pub data Setup {
     pools: [Pool { count: 4, sides: 6, reroll: :once(1), keep: :highest(3) }],
   },
   target: Target = 14,
-  target_ties: Ties = :win,
+  target_ties: TargetTies = :win,
   wanted: Percent = 65,
   opponent: Rule = Rule { pools: [Pool { count: 3, sides: 6 }] },
   opposed_ties: Ties = :draw,
-} where target_ties is :win | :lose
+}
 
 pub fn Setup.rule(self, roller: Roller) -> Rule {
   match roller {

@@ -6,7 +6,29 @@ import ../odds/distribution { Distribution }
 import ../odds/matching
 import ../session
 import ../setup { Side }
+import ../success { TargetTies }
 import ../words
+import ./controls { Choice }
+
+pub fn against(side: Side, target: Int) -> Outcome {
+  session.saved.target_ties.outcome(session.odds(side), target)
+}
+
+pub fn closest_target(side: Side, wanted: Chance) -> Int {
+  matching.target(session.odds(side), session.saved.target_ties.in_contest, wanted)
+}
+
+pub view TargetTiesChoice() {
+  <div>
+    "A tie with the target"
+    <Choice
+      label="A tie with the target"
+      options={TargetTies.all.map(ties => (ties, Text(ties.verb)))}
+      selected={session.saved.target_ties}
+      on.pick={session.set_target_ties(value)}
+    />
+  </div>
+}
 
 // One rule's answer, as a large figure and then its details.
 pub view Answer(side: Side, figure: Str, children: view()) {

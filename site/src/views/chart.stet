@@ -98,7 +98,7 @@ view Column(frame: Frame, reading: Reading, total: Int, ...div) {
   house_height = frame.height(reading.chance(session.house_odds, total))
   step = frame.label_step()
   target = session.saved.target
-  is_success = total > target or (total == target and session.saved.target_ties is :win)
+  is_success = total >= session.saved.target_ties.lowest_success(target)
 
   <div class="column" class.succeeds={is_success} role="presentation" data-total={total} ...>
     if total == target { <span class="flag"><b>"Target"</b></span> }

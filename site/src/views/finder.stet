@@ -1,10 +1,8 @@
-import ../odds/matching
 import ../session
 import ../setup { Percent, Side }
 import ../wanted
 import ../words
-import ./answers { Answer }
-import ./target { TargetTies, against }
+import ./answers { Answer, TargetTiesChoice, against, closest_target }
 
 table Difficulty | label: Str | chance: Percent {
   easy           | "Easy"     | 85
@@ -72,7 +70,7 @@ pub view Finder() {
         </button>
       }
     </div>
-    <TargetTies/>
+    <TargetTiesChoice/>
   </div>
   <div class="pair">
     for side in Side.all { <Suggestion side={side}/> }
@@ -81,8 +79,7 @@ pub view Finder() {
 
 // Shows the closest target between its neighbors, so that it's plain why it was picked.
 view Suggestion(side: Side) {
-  live best =
-    matching.target(session.odds(side), session.saved.target_ties, session.saved.wanted_chance())
+  live best = closest_target(side, session.saved.wanted_chance())
   live chance = against(side, @best).win
 
   <Answer side={side} figure="Target {words.number(@best)}">

@@ -1,18 +1,14 @@
 import icons { Icon }
 import ../odds/chance { Chance }
-import ../odds/contest { Outcome, Ties }
-import ../odds/matching
 import ../session
 import ../setup { Side, max_target }
 import ../words
-import ./answers { Answer, EquivalentBonus, Meter }
-import ./controls { Choice, Stepper }
+import ./answers { Answer, EquivalentBonus, Meter, TargetTiesChoice, against, closest_target }
+import ./controls { Stepper }
 import ./sharing { CopyForChat }
 
-const tie_rules: List<(Ties, Text)> = [(:win, "succeeds"), (:lose, "fails")]
-
 pub view AgainstTarget() {
-  (target, ties) = (session.saved.target, session.saved.target_ties)
+  target = session.saved.target
 
   <div class="settings">
     <div>
@@ -24,7 +20,7 @@ pub view AgainstTarget() {
         on.change={session.set_target(value)}
       />
     </div>
-    <TargetTies/>
+    <TargetTiesChoice/>
     <CopyForChat/>
   </div>
   <div class="pair">
@@ -40,27 +36,15 @@ pub view AgainstTarget() {
     <EquivalentBonus
       old_odds={session.old_odds}
       mark={target}
-      ties={ties}
+      ties={session.saved.target_ties.in_contest}
       house_chance={against(:house_rule, target).win}
     />
     <SameDifficulty old_chance={against(:old_rule, target).win}/>
   </div>
 }
 
-pub view TargetTies() {
-  <div>
-    "A tie with the target"
-    <Choice
-      label="A tie with the target"
-      options={tie_rules}
-      selected={session.saved.target_ties}
-      on.pick={session.set_target_ties(value)}
-    />
-  </div>
-}
-
 view SameDifficulty(old_chance: Chance) {
-  live target = matching.target(session.house_odds, session.saved.target_ties, old_chance)
+  live target = closest_target(:house_rule, old_chance)
   live chance = against(:house_rule, @target).win
 
   <p class="finding same-difficulty">
@@ -75,8 +59,4 @@ view SameDifficulty(old_chance: Chance) {
       }
     </span>
   </p>
-}
-
-pub fn against(side: Side, target: Int) -> Outcome {
-  contest.outcome(session.odds(side), target, session.saved.target_ties)
 }
