@@ -6,7 +6,8 @@ import ./odds/average
 import ./odds/contest { Ties }
 import ./odds/distribution { Distribution }
 import ./rules/chances
-import ./rules/rule { Rule, Scale }
+import ./rules/rule { Rule }
+import ./scale { Scale }
 import ./setup { Parts, Percent, Roller, Setup, Side, Target }
 import ./success { TargetTies }
 import ./typing { Event, Typing }
@@ -34,6 +35,7 @@ pub live house_odds = chances.of_rule(@house_rule)
 pub live opponent_odds = chances.of_rule(@opponent)
 pub live average_gain = average.gain(@old_odds, @house_odds)
 pub live scale = Scale.between(@old_rule, @house_rule)
+pub live unit = @scale.shared_unit()
 
 task report_damaged_link {
   if link.is_damaged(router.query) { toasts.show(damaged_link, kind: :warning, duration: 0s) }

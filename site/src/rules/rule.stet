@@ -30,19 +30,21 @@ pub fn Rule.new(take pools: List<Pool>, bonus: Int) -> Rule {
     fail Refusal { reason: "A rule can have up to {max_pools} groups of dice." }
   }
 
-  if reach(pools) > max_reach and pools.any(pool => pool.hits is not none) {
-    fail Refusal {
-      reason: "Together those dice could score {reach(pools)}, and this page stops at {max_reach}. Use fewer dice or extra rolls.",
-    }
-  }
-
-  if reach(pools) > max_reach {
-    fail Refusal {
-      reason: "Together those dice could show {reach(pools)}, and this page stops at {max_reach}.",
-    }
-  }
-
+  if reach(pools) > max_reach { fail out_of_reach(pools) }
   Rule { pools, bonus: checked_bonus(bonus) }
+}
+
+fn out_of_reach(pools: [Pool]) -> Refusal {
+  has_hits = pools.any(pool => pool.hits is not none)
+  (verb, advice) = if has_hits {
+    ("score", " Use fewer dice or extra rolls.")
+  } else {
+    ("show", "")
+  }
+
+  Refusal {
+    reason: "Together those dice could {verb} {reach(pools)}, and this page stops at {max_reach}.{advice}",
+  }
 }
 
 pub fn checked_bonus(number: Int) -> Bonus {
@@ -52,15 +54,4 @@ pub fn checked_bonus(number: Int) -> Bonus {
 
 pub fn Rule.counts_hits(self) -> Bool { @pools.all(pool => pool.hits is not none) }
 
-fn Rule.is_all_summed(self) -> Bool { @pools.all(pool => pool.hits is none) }
-
-// What two rules' results are, side by side. They're `unlike` if one rule's are hits and the
-// other's have none in them, and then no flat bonus could turn one into the other.
-pub type Scale = totals | hits | unlike
-
-pub fn Scale.between(one: Rule, other: Rule) -> Scale {
-  if one.counts_hits() and other.counts_hits() { return :hits }
-  if one.counts_hits() and other.is_all_summed() { return :unlike }
-  if other.counts_hits() and one.is_all_summed() { return :unlike }
-  :totals
-}
+pub fn Rule.is_all_summed(self) -> Bool { @pools.all(pool => pool.hits is none) }

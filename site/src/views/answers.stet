@@ -58,7 +58,7 @@ view Segment(chance: Chance, ...i) {
 pub view EquivalentBonus(old_odds: Distribution, mark: Int, ties: Ties, house_chance: Chance) {
   <p class="finding equivalent">
     <Icon name={icons.scale}/>
-    if session.scale is :unlike {
+    if session.scale is :unlike(_, _) {
       <span>
         "One rule counts hits and the other adds up its dice, so no flat bonus compares them."
       </span>

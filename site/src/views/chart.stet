@@ -37,13 +37,7 @@ pub view Chart() {
       class.dense={is_dense(@frame)}
       role="slider"
       tabindex="0"
-      aria-label={
-        if session.scale is :hits {
-          "The target, on a chart of the chance of each number of hits"
-        } else {
-          "The target, on a chart of each result's chance"
-        }
-      }
+      aria-label="The target, on a chart of {session.unit.chart_subject}"
       aria-valuenow={session.saved.target}
       aria-valuemin={@frame.first}
       aria-valuemax={@frame.last}
@@ -54,7 +48,7 @@ pub view Chart() {
       <div class="grid">
         for percent in @frame.grid_lines() { <div><span>"{percent}%"</span></div> }
       </div>
-      if session.scale is :hits { <span class="unit">"Hits"</span> }
+      if session.unit.axis_label is some(label) { <span class="unit">{label}</span> }
       for total in @frame.first..=@frame.last {
         <Column
           frame={@frame}
@@ -86,11 +80,8 @@ fn hint(shown: Frame, whole: Frame) -> Text {
     return "Pick a result to make it the target. Even the rarest gets a sliver of a bar."
   }
 
-  "Rarer results are still possible, from {words.number(whole.first)} to {in_units(whole.last)}."
-}
-
-fn in_units(total: Int) -> Text {
-  if session.scale is :hits { words.hits(total) } else { words.number(total) }
+  (first, last) = (words.number(whole.first), session.unit.result(whole.last))
+  "Rarer results are still possible, from {first} to {last}."
 }
 
 view Column(frame: Frame, reading: Reading, total: Int, ...div) {
@@ -121,7 +112,7 @@ view Column(frame: Frame, reading: Reading, total: Int, ...div) {
 
 view Readout(reading: Reading, total: Int) {
   <p class="readout">
-    <span class="muted">"{reading.label} {in_units(total)}"</span>
+    <span class="muted">"{reading.label} {session.unit.result(total)}"</span>
     for side in Side.all {
       <span class="key {side.name}">
         "{side.title} " <b>{reading.chance(session.odds(side), total).percent()}</b>

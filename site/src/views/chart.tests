@@ -101,6 +101,7 @@ test "zooming in keeps the figures for a target that it leaves off, and zooming 
 
 test "the chart says that its numbers are hits only when both rules count them" {
   tab = open_tab(address(old_rule: "2d10>=6f1", house_rule: "20d10!5>=8", target: 1))
+  expect tab.name_of(css(".plot")) == "The target, on a chart of the chance of each number of hits"
   expect tab.texts(css(".unit")) == ["Hits"] and tab.count(css(".column")) == 123
   expect tab.texts(css(".readout span"))[..2] == ["Exactly 1 hit", "Old rule 40.00%"]
   tab.hover(css("[data-total='120']"))
@@ -112,4 +113,5 @@ test "the chart says that its numbers are hits only when both rules count them" 
 
   tab.type("Old rule notation", each("2d10", "2d10>=6f1 + d4"))
   expect tab.count(css(".unit")) == 0 and not tab.has_text(css(".overview figure"), "hit")
+  expect tab.name_of(css(".plot")) == "The target, on a chart of each result's chance"
 }
