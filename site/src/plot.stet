@@ -100,7 +100,7 @@ fn thousandths(odds: Distribution, from: Int) -> Int {
 pub fn Frame.columns(self) -> Int { @last - @first + 1 }
 
 // However small a chance is, its bar is tall enough to see. Only an impossible result has none.
-pub fn Frame.height(self, chance: Chance) -> Int {
+pub fn Frame.height_in_thousandths(self, chance: Chance) -> Int {
   claim if chance.ways.value() == 0 { result == 0 } else { result >= 10 }
 
   // Apart from that sliver, it's drawn to scale, to within a thousandth of the chart's height.
@@ -113,9 +113,13 @@ pub fn Frame.height(self, chance: Chance) -> Int {
   max(chance.share_of(100 * full_height) / @top, least_height)
 }
 
+pub fn Frame.height_in_percent(self, chance: Chance) -> F64 {
+  100.0 * F64(@height_in_thousandths(chance)) / F64(full_height)
+}
+
 pub proof fn the_likelier_bar_is_never_shorter(frame: Frame, rare: Chance, likely: Chance) {
   require rare.ways.value() * likely.out_of.value() <= likely.ways.value() * rare.out_of.value()
-  claim frame.height(rare) <= frame.height(likely)
+  claim frame.height_in_thousandths(rare) <= frame.height_in_thousandths(likely)
 
   spec low = rare.share_of(100_000)
   spec high = likely.share_of(100_000)

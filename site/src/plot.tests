@@ -5,13 +5,13 @@ test "the frame takes in both rules, and ends at a round percentage" {
   frame = Frame.around(die(6).shifted(-3), die(20), :exactly)
   expect frame == Frame { first: -2, last: 20, top: 20 }
   expect frame.grid_lines() == [20, 15, 10, 5] and frame.label_step() == 2
-  expect frame.height(Chance.ratio(1, 20)) == 250
+  expect frame.height_in_thousandths(Chance.ratio(1, 20)) == 250
 }
 
 test "no bar is taller than the chart, and the grid divides it evenly" {
   odds = die(u8(each(1..=100)))
   frame = Frame.around(odds, odds, :exactly)
-  expect frame.height(odds.exactly(1)) <= full_height
+  expect frame.height_in_thousandths(odds.exactly(1)) <= full_height
   expect frame.grid_lines().last().map(step => step * frame.grid_lines().size) == frame.top
 }
 

@@ -1,9 +1,9 @@
 // The rules in README.md, from end to end. Each starts from the dice that the host chose and the
 // plain list of ways to roll them, and ends at what the page is given to write or draw.
 import ./chat
-import ./odds/comparing
 import ./odds/contest
 import ./odds/distribution
+import ./odds/proofs/comparing
 import ./odds/rolls { Rolls }
 import ./plot { Frame, Reading }
 import ./rules/chances
@@ -38,7 +38,7 @@ pub proof fn a_possible_result_never_looks_impossible(
       not chance.is_impossible()
         and chance.percent() != "0%"
         and chance.fraction() != "0"
-        and frame.height(chance) >= 10
+        and frame.height_in_thousandths(chance) >= 10
     }
   }
 

@@ -17,7 +17,9 @@ test "any rule that's accepted can be worked out, written and drawn" (
   zoomed = frame.zoomed_in(plain, odds)
   expect zoomed.first <= 1 and zoomed.last >= 20
   for end in [odds.exactly(odds.lowest), odds.exactly(odds.highest())] {
-    expect end.percent() != "0%" and end.fraction() != "0" and 10 <= frame.height(end) <= 1000
+    expect end.percent() != "0%"
+      and end.fraction() != "0"
+      and 10 <= frame.height_in_thousandths(end) <= 1000
   }
 
   expect matching.target(odds, :win, Chance.ratio(1, 1)) == odds.lowest

@@ -10,7 +10,7 @@ pub const max_target = 999
 
 pub type Target = Int where -max_target <= it <= max_target
 pub type Hundredths = Decimal(2)
-pub type Percent = Hundredths where 0 <= it <= 100, "A chance is from 0% to 100%."
+pub type Percent = Hundredths where 0 <= it <= 100
 
 pub table Side | title: Str {
   old_rule     | "Old rule"

@@ -63,27 +63,33 @@ pub fn of_sums(first: [Nat], second: [Nat]) -> Tally {
   if min(first.size, second.size) < least_to_halve { return pair_by_pair(first, second) }
 
   (mine, theirs) = (Halves(first), Halves(second))
-  evens = of_sums(mine.evens, theirs.evens)
-  odds = of_sums(mine.odds, theirs.odds)
-  all = of_sums(mine.both, theirs.both)
-  sums = List.filled_by(first.size + second.size - 1, sum => from_halves(evens, odds, all, sum))
+  even_pairs = of_sums(mine.even, theirs.even)
+  odd_pairs = of_sums(mine.odd, theirs.odd)
+  all_pairs = of_sums(mine.both, theirs.both)
+  sums = List.filled_by(
+    first.size + second.size - 1,
+    sum => from_halves(even_pairs, odd_pairs, all_pairs, sum),
+  )
   prove every sum in 0..sums.size {
     sums[sum].value() == ways_to_sum(first, first.size, second, sum)
   } by {
-    halves_make_the_whole(first, second, mine, theirs, evens, odds, all, sum)
+    halves_make_the_whole(first, second, mine, theirs, even_pairs, odd_pairs, all_pairs, sum)
   }
 
   proof no_sum_is_left_out(first, second, sums)
   sums
 }
 
-fn from_halves(evens: [Nat], odds: [Nat], all: [Nat], sum: Size) -> Nat {
-  claim result.value() == ways_by_halves(evens, odds, all, sum)
+fn from_halves(even_pairs: [Nat], odd_pairs: [Nat], all_pairs: [Nat], sum: Size) -> Nat {
+  claim result.value() == ways_by_halves(even_pairs, odd_pairs, all_pairs, sum)
 
   half = sum / 2
-  if sum % 2 == 0 { return ways_to(evens, half).add(ways_to(odds, half - 1)) }
-  alike = ways_to(evens, half).add(ways_to(odds, half))
-  ways_to(all, half).checked_sub(alike) else panic("those pairs are among them all")
+  if sum % 2 == 0 {
+    return ways_to(even_pairs, half).add(ways_to(odd_pairs, half - 1))
+  }
+
+  alike = ways_to(even_pairs, half).add(ways_to(odd_pairs, half))
+  ways_to(all_pairs, half).checked_sub(alike) else panic("those pairs are among them all")
 }
 
 fn ways_to(tally: [Nat], at: Int) -> Nat {
@@ -93,16 +99,16 @@ fn ways_to(tally: [Nat], at: Int) -> Nat {
 }
 
 // A tally's results in twos: the even one of each two, the odd one, and both together.
-type Halves { evens: Tally, odds: Tally, both: Tally }
+type Halves { even: Tally, odd: Tally, both: Tally }
 
 fn Halves.new(tally: [Nat]) -> Halves {
   claim result.are_of(tally)
 
   size = (tally.size + 1) / 2
-  evens = List.filled_by(size, at => ways_to(tally, 2 * at))
-  odds = List.filled_by(size, at => ways_to(tally, 2 * at + 1))
-  both = List.filled_by(size, at => evens[at].add(odds[at]))
-  Halves { evens, odds, both }
+  even = List.filled_by(size, at => ways_to(tally, 2 * at))
+  odd = List.filled_by(size, at => ways_to(tally, 2 * at + 1))
+  both = List.filled_by(size, at => even[at].add(odd[at]))
+  Halves { even, odd, both }
 }
 
 fn pair_by_pair(first: [Nat], second: [Nat]) -> Tally {

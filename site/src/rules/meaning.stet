@@ -1,6 +1,6 @@
 // What a rule means, for the claims: every way that its dice could fall at the table. So that those
 // are equally likely, each roll that might be needed is made, even if it's then ignored.
-import ../odds/comparing
+import ../odds/proofs/comparing
 import ../odds/rolls { Rolls, faces }
 import ./pool { Hits, Pool }
 

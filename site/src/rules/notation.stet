@@ -21,7 +21,7 @@ pub fn write(rule: Rule) -> Text {
   text
 }
 
-pub fn write_pool(pool: Pool) -> Text {
+fn write_pool(pool: Pool) -> Text {
   reroll = match pool.reroll {
     :no => ""
     :once(up_to) => "ro{write_faces(up_to)}"

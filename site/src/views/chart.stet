@@ -85,16 +85,16 @@ fn hint(shown: Frame, whole: Frame) -> Text {
 }
 
 view Column(frame: Frame, reading: Reading, total: Int, ...div) {
-  old_height = frame.height(reading.chance(session.old_odds, total))
-  house_height = frame.height(reading.chance(session.house_odds, total))
+  old_height = frame.height_in_percent(reading.chance(session.old_odds, total))
+  house_height = frame.height_in_percent(reading.chance(session.house_odds, total))
   step = frame.label_step()
   target = session.saved.target
   is_success = total >= session.saved.target_ties.lowest_success(target)
 
   <div class="column" class.succeeds={is_success} role="presentation" data-total={total} ...>
     if total == target { <span class="flag"><b>"Target"</b></span> }
-    <i class="bar old_rule" style.height="{F64(old_height) / 10.0}%"></i>
-    <i class="bar house_rule" style.height="{F64(house_height) / 10.0}%"></i>
+    <i class="bar old_rule" style.height="{old_height}%"></i>
+    <i class="bar house_rule" style.height="{house_height}%"></i>
     if is_dense(frame) {
       for side in Side.all {
         if not session.odds(side).exactly(total).is_impossible() {

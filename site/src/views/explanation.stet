@@ -45,7 +45,7 @@ view Thumbnail(odds: Distribution) {
   <figure>
     <div class="bars" class.dense={@frame.columns() > 30}>
       for total in @frame.first..=@frame.last {
-        <i style.height="{F64(@frame.height(odds.exactly(total))) / 10.0}%"></i>
+        <i style.height="{@frame.height_in_percent(odds.exactly(total))}%"></i>
       }
     </div>
     <figcaption>

@@ -2,22 +2,22 @@
 part of tally
 
 spec fn Halves.are_of(self, tally: [Nat]) -> Bool {
-  @evens.size == (tally.size + 1) / 2
-    and @odds.size == @evens.size
-    and @both.size == @evens.size
+  @even.size == (tally.size + 1) / 2
+    and @odd.size == @even.size
+    and @both.size == @even.size
     and every at: Int {
-      ways_at(@evens, at) == ways_at(tally, 2 * at)
-        and ways_at(@odds, at) == ways_at(tally, 2 * at + 1)
-        and ways_at(@both, at) == ways_at(@evens, at) + ways_at(@odds, at)
+      ways_at(@even, at) == ways_at(tally, 2 * at)
+        and ways_at(@odd, at) == ways_at(tally, 2 * at + 1)
+        and ways_at(@both, at) == ways_at(@even, at) + ways_at(@odd, at)
     }
 }
 
-spec fn ways_by_halves(evens: [Nat], odds: [Nat], all: [Nat], sum: Int) -> Int {
+spec fn ways_by_halves(even_pairs: [Nat], odd_pairs: [Nat], all_pairs: [Nat], sum: Int) -> Int {
   half = sum / 2
   if sum % 2 == 0 {
-    ways_at(evens, half) + ways_at(odds, half - 1)
+    ways_at(even_pairs, half) + ways_at(odd_pairs, half - 1)
   } else {
-    ways_at(all, half) - ways_at(evens, half) - ways_at(odds, half)
+    ways_at(all_pairs, half) - ways_at(even_pairs, half) - ways_at(odd_pairs, half)
   }
 }
 
@@ -39,16 +39,16 @@ proof fn even_sums(
   require mine.are_of(first) and theirs.are_of(second) and count >= 0
   decreases count
   claim ways_to_sum(first, 2 * count, second, 2 * half)
-    == ways_to_sum(mine.evens, count, theirs.evens, half)
-      + ways_to_sum(mine.odds, count, theirs.odds, half - 1)
+    == ways_to_sum(mine.even, count, theirs.even, half)
+      + ways_to_sum(mine.odd, count, theirs.odd, half - 1)
 
   if count > 0 {
     spec last = count - 1
     even_sums(first, second, mine, theirs, last, half)
     one_more_result(first, 2 * last, second, 2 * half)
     one_more_result(first, 2 * last + 1, second, 2 * half)
-    one_more_result(mine.evens, last, theirs.evens, half)
-    one_more_result(mine.odds, last, theirs.odds, half - 1)
+    one_more_result(mine.even, last, theirs.even, half)
+    one_more_result(mine.odd, last, theirs.odd, half - 1)
   }
 }
 
@@ -64,8 +64,8 @@ proof fn odd_sums(
   decreases count
   claim ways_to_sum(first, 2 * count, second, 2 * half + 1)
     == ways_to_sum(mine.both, count, theirs.both, half)
-      - ways_to_sum(mine.evens, count, theirs.evens, half)
-      - ways_to_sum(mine.odds, count, theirs.odds, half)
+      - ways_to_sum(mine.even, count, theirs.even, half)
+      - ways_to_sum(mine.odd, count, theirs.odd, half)
 
   if count > 0 {
     spec last = count - 1
@@ -73,8 +73,8 @@ proof fn odd_sums(
     one_more_result(first, 2 * last, second, 2 * half + 1)
     one_more_result(first, 2 * last + 1, second, 2 * half + 1)
     one_more_result(mine.both, last, theirs.both, half)
-    one_more_result(mine.evens, last, theirs.evens, half)
-    one_more_result(mine.odds, last, theirs.odds, half)
+    one_more_result(mine.even, last, theirs.even, half)
+    one_more_result(mine.odd, last, theirs.odd, half)
   }
 }
 
@@ -89,20 +89,22 @@ proof fn halves_make_the_whole(
   second: [Nat],
   mine: Halves,
   theirs: Halves,
-  evens: [Nat],
-  odds: [Nat],
-  all: [Nat],
+  even_pairs: [Nat],
+  odd_pairs: [Nat],
+  all_pairs: [Nat],
   sum: Size,
 ) {
   require mine.are_of(first) and theirs.are_of(second)
-  require is_of_sums(evens, mine.evens, theirs.evens) and is_of_sums(odds, mine.odds, theirs.odds)
-  require is_of_sums(all, mine.both, theirs.both)
-  claim ways_by_halves(evens, odds, all, sum) == ways_to_sum(first, first.size, second, sum)
+  require is_of_sums(even_pairs, mine.even, theirs.even)
+    and is_of_sums(odd_pairs, mine.odd, theirs.odd)
+  require is_of_sums(all_pairs, mine.both, theirs.both)
+  claim ways_by_halves(even_pairs, odd_pairs, all_pairs, sum)
+    == ways_to_sum(first, first.size, second, sum)
 
-  even_sums(first, second, mine, theirs, mine.evens.size, sum / 2)
-  odd_sums(first, second, mine, theirs, mine.evens.size, sum / 2)
+  even_sums(first, second, mine, theirs, mine.even.size, sum / 2)
+  odd_sums(first, second, mine, theirs, mine.even.size, sum / 2)
   one_more_result(first, first.size, second, sum)
-  out_of_reach(mine.odds, mine.odds.size, theirs.odds, -1)
+  out_of_reach(mine.odd, mine.odd.size, theirs.odd, -1)
 }
 
 proof fn out_of_reach(first: [Nat], count: Int, second: [Nat], sum: Int) {

@@ -1,6 +1,6 @@
 // Compares two rolls of the same dice, one fall at a time, for the claims.
-import ./keeping
-import ./rolls
+import ../keeping
+import ../rolls
 
 // Whether each way for the dice to fall gives no more in `low` than it does in `high`.
 pub spec fn is_never_higher(low: [Int], high: [Int]) -> Bool {
