@@ -10,6 +10,22 @@ test "the page opens on a worked example" {
   expect tab.is_visible("It raises the average by 2.77, from 10.50 to 13.27.")
 }
 
+test "the example in README.md gives the figures that it says" {
+  tab = open_tab("/")
+  tab.type("Old rule notation", "1d20 + 5")
+  tab.type("House rule notation", "2d20kh1 + 5")
+  tab.type("Target", "16")
+  tab.press("enter")
+  expect tab.is_visible("On average, the house rule is nearest to a flat +3")
+  expect tab.is_visible("It raises the average by 3.33, from 15.50 to 18.83.")
+  expect tab.texts(css(".answer strong")) == ["50.00%", "75.00%"]
+  expect tab.texts(css(".answer b")) == ["1/2", "3/4"]
+  expect tab.texts(css(".finding")) == [
+    "Here the house rule is nearest to a flat +5, which would give the old rule 75.00%.",
+    "To stay closest to the old difficulty, give the house rule a target of 20, for 51.00%.",
+  ]
+}
+
 test "the house rule can start again from the old one" {
   tab = open_tab("/")
   tab.click("Copy the old rule")

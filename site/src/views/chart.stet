@@ -5,6 +5,11 @@ import ../words
 
 // Draws the two rules' chances side by side, and reads out those of the result that's pointed at.
 // A click makes that result the target.
+//
+// Stet has no part for charts here, so the bars are plain elements. Its tooltips wait for the
+// pointer to rest on one bar, where the readout also follows a tap and the arrow keys. And
+// extra/zoomable would enlarge the whole picture, where "Zoom in" has to stretch one axis and
+// relabel it.
 pub view Chart() {
   var reading = Reading.exactly
   var pointed_at: Int? = none

@@ -43,6 +43,8 @@ action copy_for_chat() {
   }
 }
 
+// This doesn't use extra/code_view, since the text isn't code, and a plain field can show it
+// already selected.
 pub view CopyByHand() {
   text = @refused_text else return
 
