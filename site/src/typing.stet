@@ -7,6 +7,9 @@
 // - The fallback is the rule from before the typing. Refused text makes it the saved rule at once.
 // - The preview is the last rule that refused text passed through. It's shown in place of the saved
 //   one, so that the odds don't jump back and forth in mid-word, but only until the next event.
+//
+// Two things come from outside the cards. A new setup, as from an example, Undo or Back, starts all
+// of this afresh, and "Copy for chat" ends the preview.
 import ./rules/editing { Change }
 import ./rules/notation
 import ./rules/rule { Rule }
